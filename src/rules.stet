@@ -1,0 +1,93 @@
+// The network's rules file: its threshold, its counting window, its robots and its editions.
+import json { Json }
+import ./spans { Span }
+
+pub type Positive = Int where it >= 1
+type Percent = Int where 1 <= it <= 100
+type Name = Text where not it.is_blank(), "can't be blank"
+
+type UrlPath = Text
+  where it.starts_with("/") and not it.has('?'), "must start with / and have no query"
+
+// How much of an edition's audio has to reach a listener.
+pub type Threshold = seconds(Positive) | percent(Percent)
+
+data EditionEntry { episode: Name, path: UrlPath, seconds: Positive, audio: List<Span> }
+  where not audio.is_empty(), "must have some audio"
+
+data RulesFile is Json {
+  threshold: Threshold,
+  window_hours: Positive = 24,
+  robots: List<Name>,
+  other_files: List<Name> = [],
+  editions: List<EditionEntry>,
+} where not editions.is_empty(), "must list an edition"
+
+// One file of an episode. What lies outside `audio` is its headers and artwork.
+pub data Edition { episode: Text, audio: List<Span>, bytes_needed: Positive }
+
+pub type Rules {
+  pub readonly window_hours: Positive,
+  pub readonly editions: List<Edition>,
+  edition_by_path: Map<Text, Size>,
+  robots: List<Text>,       // in lower case
+  other_files: List<Text>,  // in lower case
+}
+
+pub data RepeatedPath { path: Text }
+
+pub RepeatedPath is Shown {
+  fn text(self) -> LogLine { "two editions have the path {@path}" }
+}
+
+pub fn parse(source: [u8]) -> Rules {
+  file = json.decode_strict<RulesFile>(source)
+  var editions = List<Edition>(), edition_by_path = Map<Text, Size>()
+  for entry in file.editions {
+    if edition_by_path.has(entry.path) { fail RepeatedPath { path: entry.path } }
+    edition_by_path[entry.path] = editions.size
+    bytes_needed = file.threshold.bytes_needed(spans.distinct_bytes(entry.audio), entry.seconds)
+    editions.push(Edition { episode: entry.episode, audio: entry.audio, bytes_needed })
+  }
+
+  Rules {
+    window_hours: file.window_hours,
+    editions,
+    edition_by_path,
+    robots: file.robots.map(robot => robot.lower_ascii()),
+    other_files: file.other_files.map(ending => ending.lower_ascii()),
+  }
+}
+
+// Returns the fewest bytes that meet the threshold, in an edition that plays for `length` seconds.
+fn Threshold.bytes_needed(self, audio_bytes: Size, length: Positive) -> Int {
+  claim match self {
+    :seconds(seconds) if seconds >= length => result == audio_bytes
+    :seconds(seconds) => (result - 1) * length < audio_bytes * seconds <= result * length
+    :percent(percent) => (result - 1) * 100 < audio_bytes * percent <= result * 100
+  }
+
+  // Nothing is never enough, and the whole episode always is.
+  claim if audio_bytes > 0 { 0 < result <= audio_bytes }
+
+  (part, whole) = match self {
+    :seconds(seconds) => (min(seconds, length), length)
+    :percent(percent) => (percent, 100)
+  }
+
+  audio_bytes.mul_div(part, whole, :ceiling) else panic("a share is no larger than the whole")
+}
+
+// Returns the position in `editions` of the one that's served at this path.
+pub fn Rules.find_edition(self, path: Str) -> Size? { @edition_by_path.get(path) }
+
+pub fn Rules.is_robot(self, user_agent: Str) -> Bool {
+  agent = user_agent.lower_ascii()
+  @robots.any(robot => agent.contains(robot))
+}
+
+// Whether the path is known not to be an episode, as with a cover or a feed.
+pub fn Rules.is_other_file(self, path: Str) -> Bool {
+  lower = path.lower_ascii()
+  @other_files.any(ending => lower.ends_with(ending))
+}

@@ -1,0 +1,35 @@
+import ./samples { network, rules_json }
+
+fn refusal(good: Str, bad: Str) -> Text {
+  _ = parse(rules_json.replace(good, bad)) catch e { return "{e}" }
+  "accepted"
+}
+
+test "a threshold is a share of the audio alone, rounded up" {
+  expect network().editions[0].bytes_needed == 60
+  expect parse(rules_json.replace(`"seconds": 60`, `"percent": 25`)).editions[0].bytes_needed == 25
+  expect Threshold.seconds(60).bytes_needed(1000, 1800) == 34
+  expect Threshold.percent(1).bytes_needed(1, 1800) == 1
+}
+
+test "an episode that's shorter than the threshold is needed whole" {
+  expect Threshold.seconds(60).bytes_needed(1000, 30) == 1000
+}
+
+test "robots and other files are known in either case" {
+  expect network().is_robot("Mozilla/5.0 (compatible; EXAMPLEBOT/2.1)")
+  expect not network().is_robot("Player/1.0") and not network().is_robot("")
+  expect network().is_other_file("/art/Cover.JPG") and not network().is_other_file("/a.jpg.mp3")
+}
+
+test "a mistake in the rules is refused, with its place" {
+  expect refusal("/bees.mp3", "/tides.mp3").contains("two editions have the path")
+  expect refusal("/bees.mp3", "/bees.mp3?v=2").contains("editions[2].path")
+  expect refusal("ExampleBot", " ").contains("robots[0]")
+  expect refusal("window_hours", "window_huors").contains("window_huors")
+  expect refusal(`"window_hours": 24`, `"window_hours": 0`).contains("window_hours")
+  expect refusal(`"seconds": 60`, `"seconds": 0`).contains("threshold")
+  expect refusal(`"seconds": 60`, `"percent": 101`).contains("threshold")
+  expect refusal(`"end": 50`, `"end": 10`).contains("must end after it starts")
+  expect refusal(`[{"start": 0, "end": 100}]`, "[]").contains("must have some audio")
+}

@@ -1,0 +1,15 @@
+// Inputs that the tests of several modules share.
+import ./rules { Rules }
+
+// Each edition has 100 bytes of audio, of which 60 are needed. The first has 10 bytes of headers,
+// and 50 of artwork in its middle.
+pub const rules_json = `{"threshold": {"seconds": 60}, "window_hours": 24,`
+  + `"robots": ["ExampleBot"], "other_files": [".jpg"], "editions": [`
+  + `{"episode": "tides", "path": "/tides.mp3", "seconds": 100,`
+  + ` "audio": [{"start": 10, "end": 50}, {"start": 100, "end": 160}]},`
+  + `{"episode": "tides", "path": "/tides-2.mp3", "seconds": 100,`
+  + ` "audio": [{"start": 0, "end": 100}]},`
+  + `{"episode": "bees", "path": "/bees.mp3", "seconds": 100,`
+  + ` "audio": [{"start": 0, "end": 100}]}]}`
+
+pub fn network() -> Rules { rules.parse(rules_json) }
