@@ -1,4 +1,5 @@
 // Inputs that the tests of several modules share.
+import ./hours { Hour }
 import ./rules { Rules }
 
 // Each edition has 100 bytes of audio, of which 60 are needed. The first has 10 bytes of headers,
@@ -13,3 +14,5 @@ pub const rules_json = `{"threshold": {"seconds": 60}, "window_hours": 24,`
   + ` "audio": [{"start": 0, "end": 100}]}]}`
 
 pub fn network() -> Rules { rules.parse(rules_json) }
+
+pub fn hour(text: Str) -> Hour { Hour.read(text) else panic("the test names an hour") }

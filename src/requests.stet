@@ -1,0 +1,63 @@
+// Reads one line of a host's log, and says what it delivered to whom.
+import json { Json }
+import ./hours { Hour }
+import ./rules { Rules }
+import ./spans { Span }
+
+data Line is Json {
+  time: Moment,
+  listener: Text?,
+  agent: Text?,
+  method: Text,
+  path: Text,
+  status: Int,
+  offset: Size?,           // where in the file a 206 response began
+  bytes: Size,             // what was really sent, which may be less than was asked for
+  header_bytes: Size = 0,  // how many of those were HTTP headers
+} where header_bytes <= bytes, "header_bytes is more than bytes"
+
+// `edition` is a position in the rules' list.
+pub data Delivery { listener: Text, edition: Size, span: Span }
+
+pub type Request =
+  | delivery(Delivery)
+  | excluded            // a robot, a file that's no episode, or a response with none of the file
+  | no_token            // an edition went to someone who can't be told from other listeners
+  | unknown_path(Text)  // perhaps an edition that the rules lack
+  | unreadable(Text)
+
+// Reads a line from the log for `hour`.
+pub fn read_line(text: [u8], hour: Hour, network: Rules) -> Request {
+  line = json.decode<Line>(text) catch e { return :unreadable("{e}") }
+  if not hour.start() <= line.time < hour.end() {
+    return :unreadable("its time is outside the log's hour")
+  }
+
+  classify(line, network)
+}
+
+fn classify(line: Line, network: Rules) -> Request {
+  // A robot is never credited, and nobody is credited with more than the body that was sent.
+  claim if result is :delivery(delivery) {
+    not network.is_robot(line.agent else "")
+      and line.listener == delivery.listener
+      and delivery.span.end - delivery.span.start == line.bytes - line.header_bytes
+  }
+
+  body_bytes = line.bytes - line.header_bytes
+  if line.method != "GET" or line.status is not 200 | 206 or body_bytes == 0 { return :excluded }
+  if network.is_robot(line.agent else "") { return :excluded }
+
+  (path, _) = line.path.cut('?')
+  edition = network.find_edition(path) else {
+    return if network.is_other_file(path) { :excluded } else { :unknown_path(path) }
+  }
+
+  listener = line.listener else return :no_token
+  if listener.is_blank() or listener == "-" { return :no_token }
+
+  offset: Size? = if line.status == 200 { 0 } else { line.offset }
+  start = offset else return :unreadable("a 206 response has no offset")
+  end = Size.of(start + body_bytes) else return :unreadable("its bytes end beyond any file")
+  :delivery(Delivery { listener, edition, span: Span { start, end } })
+}

@@ -1,0 +1,54 @@
+import ./samples { hour, network }
+
+const good_line = `{"time":"2027-03-01T09:30:00Z","listener":"ann","agent":"Player/1",`
+  + `"method":"GET","path":"/bees.mp3","status":206,"offset":20,"bytes":30}`
+
+fn read_changed(before: Str, after: Str) -> Request {
+  expect good_line.contains(before)
+  read_line(good_line.replace(before, after), hour("2027-03-01T09"), network())
+}
+
+fn delivery(start: Size, end: Size) -> Request {
+  :delivery(Delivery { listener: "ann", edition: 2, span: Span { start, end } })
+}
+
+test "a response delivers its body, from its offset or from the start of the file" {
+  expect read_changed(".mp3", ".mp3?from=feed") == delivery(20, 50)
+  expect read_changed("206", "200") == delivery(0, 30)
+  expect read_changed(`"bytes":30`, `"bytes":30,"header_bytes":25,"pop":"x"`) == delivery(20, 25)
+  expect read_changed("09:30:00Z", "10:00:00+01:00") == delivery(20, 50)
+}
+
+test "robots, covers, errors and responses with no body are excluded" {
+  expect read_changed("Player", "ExampleBot") == :excluded
+  expect read_changed("/bees.mp3", "/bees.jpg?w=600") == :excluded
+  expect read_changed("GET", "HEAD") == :excluded
+  expect read_changed("206", each("302", "304", "404", "416", "500")) == :excluded
+  expect read_changed(`"bytes":30`, `"bytes":30,"header_bytes":30`) == :excluded
+}
+
+test "requests with no token aren't taken for one listener's" {
+  expect read_changed(`"ann"`, each(`""`, `"-"`, "null")) == :no_token
+}
+
+test "a path that the rules don't know is named" {
+  expect read_changed("/bees.mp3", "/new.mp3?id=7") == :unknown_path("/new.mp3")
+}
+
+test "a line that can't be trusted is unreadable" {
+  expect read_changed("09:30:00", each("08:59:59", "10:00:00")) is :unreadable(_)
+  expect read_changed(`"offset":20,`, "") is :unreadable(_)
+  expect read_changed(`"bytes":30`, `"bytes":30,"header_bytes":31`) is :unreadable(_)
+  expect read_changed(`"bytes":30`, "\"bytes\":{each(-1, 1 << 56, 1 << 62)}") is :unreadable(_)
+}
+
+test "a line that's cut short is unreadable" {
+  cut = good_line[..each(0..good_line.size)]
+  expect read_line(cut, hour("2027-03-01T09"), network()) is :unreadable(_)
+}
+
+test "no damage to a line causes a panic" (position: u8, byte: u8) {
+  var line = copy good_line.bytes
+  line[Int(position) % good_line.size] = byte
+  _ = read_line(line, hour("2027-03-01T09"), network())
+}
