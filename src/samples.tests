@@ -1,4 +1,6 @@
 // Inputs that the tests of several modules share.
+import codec
+import sha256
 import ./hours { Hour }
 import ./rules { Rules }
 
@@ -16,3 +18,5 @@ pub const rules_json = `{"threshold": {"seconds": 60}, "window_hours": 24,`
 pub fn network() -> Rules { rules.parse(rules_json) }
 
 pub fn hour(text: Str) -> Hour { Hour.read(text) else panic("the test names an hour") }
+
+pub fn checksum(text: Str) -> Text { codec.hex(sha256.sha256(text)) }

@@ -1,0 +1,92 @@
+// The local copy of one host's logs, in a folder of the store. Its index says which version of each
+// hour's log is current, and each version's file is named by its checksum. So saving the index
+// retires a replaced log at once, whether or not its replacement can be fetched.
+import codec
+import io
+import json { Json }
+import sha256
+import ./hours { Hour }
+
+pub type HostName = a | b
+
+const hex_digits = ascii_set("0123456789abcdef")
+
+pub type Checksum = Text
+  where it.size == 64 and it.bytes.all(byte => hex_digits.has(byte)),
+    "must be 64 hex digits in lower case"
+
+// One version of one hour's log.
+pub data Version is Json { hour: Hour, sha256: Checksum }
+
+data Index { current: Map<Hour, Checksum> }
+Index is Json { is_saved = true }
+
+pub type Archive { pub readonly host: HostName, folder: Path, index: Index }
+
+// Why there's no log to read for an hour.
+pub table Absence | message: Str {
+  not_listed      | "no log was listed"
+  not_fetched     | "the latest version hasn't been fetched"
+  damaged         | "the local copy is damaged, so run sync --recheck"
+}
+
+pub data BadIndex { host: HostName, cause: json.Error }
+
+pub BadIndex is Shown {
+  fn text(self) -> LogLine { "the store's {@host}/index.json can't be read: {@cause}" }
+}
+
+pub fn open(store: Path, host: HostName) -> Archive {
+  folder: Path = "{store}/{host.name}"
+  saved = io.read("{folder}/index.json") catch io.Error { reason: :missing, .. } {
+    return Archive { host, folder, index: Index { current: Map() } }
+  }
+
+  index = json.decode_saved<Index>(saved) catch cause { fail BadIndex { host, cause } }
+  Archive { host, folder, index }
+}
+
+// Makes these versions the current ones. Other hours keep theirs, since hosts expire old logs.
+pub fn Archive.note_listed(edit self, listed: [Version]) {
+  for version in listed { @index.current[version.hour] = version.sha256 }
+  io.make_folders(@folder)
+  io.save("{@folder}/index.json", json.encode(@index))
+}
+
+fn Archive.current(self, hour: Hour) -> Version? {
+  Version { hour, sha256: try @index.current.get(hour) }
+}
+
+pub fn Archive.path_of(self, version: Version) -> Path {
+  "{@folder}/{version.hour}.{version.sha256}.jsonl"
+}
+
+fn version_named(file_name: Str) -> Version? {
+  [hour, checksum, "jsonl"] = file_name.split('.').list() else return none
+  Version { hour: try Hour.read(hour), sha256: try Checksum.of(checksum) }
+}
+
+pub fn Archive.has_copy(self, version: Version) -> Bool { io.exists(@path_of(version)) }
+
+pub fn Archive.is_intact(self, version: Version) -> Bool {
+  var hash = sha256.Sha256.new()
+  io.open(@path_of(version)).read_with(chunk => hash.add(chunk))
+  codec.hex(hash.digest()) == version.sha256
+}
+
+// Opens the current version of the hour's log, or fails with an Absence.
+pub fn Archive.open_log(self, hour: Hour) -> io.File {
+  version = @current(hour) else fail Absence.not_listed
+  if not @has_copy(version) { fail Absence.not_fetched }
+  if not @is_intact(version) { fail Absence.damaged }
+  io.open(@path_of(version))
+}
+
+// Removes each replaced version whose replacement has arrived.
+pub fn Archive.remove_replaced(self) {
+  for name in io.list_names(@folder) {
+    version = version_named(name) else continue
+    current = @current(version.hour) else continue
+    if version != current and @has_copy(current) { io.remove(@path_of(version)) }
+  }
+}
