@@ -1,0 +1,59 @@
+// The two download hosts, which list and serve their hourly logs over HTTP.
+import error
+import json { Json }
+import settings
+import web
+import ./archives { HostName, Version }
+import ./hours { Hour }
+
+pub type LogHost { pub readonly name: HostName, api: web.Client }
+
+pub fn configured() -> List<LogHost> {
+  a = settings.url("HOST_A_URL") else fail error.other("HOST_A_URL isn't set")
+  b = settings.url("HOST_B_URL") else fail error.other("HOST_B_URL isn't set")
+
+  // With one host named twice, days would look complete with half of their logs.
+  if Str(a).trim_suffix("/") == Str(b).trim_suffix("/") {
+    fail error.other("HOST_A_URL and HOST_B_URL are the same")
+  }
+
+  a_auth = if settings.has("HOST_A_TOKEN") { web.bearer_from_env("HOST_A_TOKEN", a) } else { none }
+  b_auth = if settings.has("HOST_B_TOKEN") { web.bearer_from_env("HOST_B_TOKEN", b) } else { none }
+  [host_at(:a, a, a_auth), host_at(:b, b, b_auth)]
+}
+
+fn host_at(name: HostName, url: Url, take auth: web.Auth?) -> LogHost {
+  // Every call only reads, so even a 500 is safe to try again.
+  retry = web.Retry { statuses: [429, 500, 502, 503, 504] }
+  LogHost { name, api: web.Client { site: web.site(url), auth, timeout: 30s, retry } }
+}
+
+data Page is Json { logs: List<Version>, more: Bool = false }
+
+// Lists every log that the host has, oldest first.
+pub fn LogHost.list(self) -> List<Version> {
+  var listed = List<Version>(), latest: Hour? = none
+  loop {
+    path: Url = if latest is some(hour) { "/logs.json?after={hour}" } else { "/logs.json" }
+    page = @api.get_json<Page>(path)
+    for version in page.logs {
+      // This also stops a host that sends the same page forever.
+      if latest is some(hour) and version.hour <= hour {
+        fail error.other("the listing repeats an hour, or is out of order")
+      }
+
+      latest = version.hour
+      listed.push(version)
+    }
+
+    if not page.more { return listed }
+    if page.logs.is_empty() {
+      fail error.other("the listing has an empty page before its end")
+    }
+  }
+}
+
+// Saves the log as `file`, but only if all of it arrives and it's the version that was listed.
+pub fn LogHost.download(self, version: Version, file: Path) {
+  @api.download("/logs/{version.hour}.jsonl", file, sha256: version.sha256)
+}

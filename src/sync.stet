@@ -1,0 +1,42 @@
+// Brings the store up to date with one host.
+import ./archives { Archive, Version }
+import ./hosts { LogHost }
+
+pub data Outcome { fetched: Int = 0, unchanged: Int = 0, problems: List<LogLine> = [] }
+
+// Fetches the logs that are new, late or replaced. With `recheck`, it also reads each local copy,
+// and fetches the damaged ones again. It only fails for trouble with the store.
+pub fn from_host(host: LogHost, store: Path, recheck: Bool) -> Outcome {
+  // A replacement is on record before it's fetched, so a failure can't leave the old log counting.
+  claim before LogHost.download(_, _, _) { Archive.note_listed returned _ }
+
+  var archive = archives.open(store, host.name)
+  asked_at = Clock.now()
+  listed = host.list() catch e { return Outcome { problems: ["can't list its logs: {e}"] } }
+
+  // A log of an hour that isn't over is only a part, and would make its day look complete.
+  finished = listed.filter(version => version.hour.end() <= asked_at)
+  archive.note_listed(finished)
+  outcome = fetch_missing(host, archive, finished, recheck)
+  archive.remove_replaced()
+  outcome
+}
+
+fn fetch_missing(host: LogHost, archive: Archive, versions: [Version], recheck: Bool) -> Outcome {
+  var outcome = Outcome {}
+  for version in versions {
+    if archive.has_copy(version) and (not recheck or archive.is_intact(version)) {
+      outcome.unchanged += 1
+      continue
+    }
+
+    host.download(version, archive.path_of(version)) catch e {
+      outcome.problems.push("can't fetch {version.hour}: {e}")
+      continue
+    }
+
+    outcome.fetched += 1
+  }
+
+  outcome
+}
