@@ -91,6 +91,19 @@ test "a download that doesn't match its checksum isn't kept, and the next is sti
   })
 }
 
+test "a host that stops answering is left for the next sync" {
+  with_hosts(() => {
+    for hour in 10..20 { Peers.publish("a", "2027-02-01T{hour}", "log") }
+    set_peer_behavior("a", Behavior { path: "/logs/", response: :stall })
+    run = run_command(sync_command)
+    expect run.exit_code == 1 and run.stderr.contains("stopped answering")
+    expect run.stderr.count("can't fetch") == 3
+
+    set_peer("a", :ok)
+    expect run_command(sync_command).stdout.starts_with("host a: 10 fetched")
+  })
+}
+
 test "--recheck mends a damaged copy" {
   with_hosts(() => {
     Peers.publish("a", "2027-02-01T10", "whole")

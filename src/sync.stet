@@ -2,6 +2,9 @@
 import ./archives { Archive, Version }
 import ./hosts { LogHost }
 
+// Each download that times out takes minutes, and there may be thousands to go.
+const max_timeouts_in_a_row = 3
+
 pub data Outcome { fetched: Int = 0, unchanged: Int = 0, problems: List<LogLine> = [] }
 
 // Fetches the logs that are new, late or replaced. With `recheck`, it also reads each local copy,
@@ -23,18 +26,25 @@ pub fn from_host(host: LogHost, store: Path, recheck: Bool) -> Outcome {
 }
 
 fn fetch_missing(host: LogHost, archive: Archive, versions: [Version], recheck: Bool) -> Outcome {
-  var outcome = Outcome {}
+  var outcome = Outcome {}, timeouts = 0
   for version in versions {
     if archive.has_copy(version) and (not recheck or archive.is_intact(version)) {
       outcome.unchanged += 1
       continue
     }
 
+    if timeouts == max_timeouts_in_a_row {
+      outcome.problems.push("it has stopped answering, so the rest is left for the next sync")
+      break
+    }
+
     host.download(version, archive.path_of(version)) catch e {
       outcome.problems.push("can't fetch {version.hour}: {e}")
+      timeouts = if e.cause is :timed_out { timeouts + 1 } else { 0 }
       continue
     }
 
+    timeouts = 0
     outcome.fetched += 1
   }
 
