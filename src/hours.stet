@@ -24,6 +24,16 @@ pub fn Hour.start(self) -> Moment { @date.start_of_day() + 1h * @of_day }
 
 pub fn Hour.end(self) -> Moment { @start() + 1h }
 
+// Windows are laid end to end from Monday, 1970-01-05, so that one of a week begins on a Monday.
+const first_monday = 4
+
+// Returns how many hours of its counting window come before this one.
+pub fn Hour.place_in_window(self, window_hours: Int) -> Int {
+  require window_hours > 0
+
+  ((@date.day_number() - first_monday) * 24 + @of_day).floor_mod(window_hours)
+}
+
 test "an hour has just one spelling" {
   expect Hour.read("2027-03-01T09").map(hour => "{hour}") == "2027-03-01T09"
   expect Hour.read(each("2027-03-01T9", "2027-03-01T24", "2027-02-30T00", "2027-03-01", "")) is none
