@@ -1,4 +1,5 @@
 // podcount sync --store DIR [--recheck]
+// podcount report --store DIR --rules FILE --from DATE [--to DATE]
 //
 // HOST_A_URL and HOST_B_URL say where the two download hosts keep their logs, and HOST_A_TOKEN and
 // HOST_B_TOKEN are their tokens, if they need any.
@@ -6,28 +7,44 @@ import cli
 import client
 import io
 import tasks
+import time
+import ./archives { HostName }
+import ./days
 import ./hosts
+import ./report
+import ./rules
 import ./sync
 
 // Counts podcast downloads from the logs of two hosts.
-type Command =
-  | sync(SyncOptions)  // fetch new, late and replaced logs from both hosts
-
-data SyncOptions {
+data Options {
   store: cli.File,  // the folder that keeps the logs
-  recheck: Bool,    // read every local copy, and fetch the damaged ones again
+  command: Command,
 }
 
-Command is cli.Cli
-SyncOptions is cli.Cli { store as "--store DIR" }
+type Command =
+  | sync(SyncOptions)      // fetch new, late and replaced logs from both hosts
+  | report(ReportOptions)  // print each day's downloads, from the logs that have been fetched
+
+data SyncOptions {
+  recheck: Bool,  // read every local copy, and fetch the damaged ones again
+}
+
+data ReportOptions {
+  rules: cli.File,  // the network's threshold, robots and editions, in JSON
+  from: time.Date,  // the first day, in UTC
+  to: time.Date?,   // the last day, if there's more than one
+} where from <= (to else from), "--to is before --from"
+
+Options is cli.Cli { store as "--store DIR", command as "COMMAND" }
+SyncOptions is cli.Cli
+ReportOptions is cli.Cli { from as "--from DATE", to as "--to DATE" }
 
 const exit_incomplete: u8 = 1
 const exit_bad_setup: u8 = 2
 const exit_io_failed: u8 = 3
 
-fn run_sync(options: SyncOptions) -> u8 {
+fn run_sync(store: Path, options: SyncOptions) -> u8 {
   log_hosts = hosts.configured() catch e { return io.report(exit_bad_setup, "podcount: {e}") }
-  store = options.store.path()
   io.make_folders(store)
   _lock = io.lock("{store}/")
 
@@ -46,11 +63,34 @@ fn run_sync(options: SyncOptions) -> u8 {
   exit_code
 }
 
-fn main() -> u8 {
-  command = cli.read<Command>("podcount") catch e { return cli.report(e) }
-  match command {
-    :sync(options) => run_sync(options)
-  } catch e {
-    io.report(exit_io_failed, "podcount: {e}")
+fn count_stored(
+  store: Path,
+  network: rules.Rules,
+  first: time.Date,
+  last: time.Date,
+) -> List<days.Day> {
+  _lock = io.lock("{store}/", shared: true)
+  days.count(HostName.all.map(host => archives.open(store, host)), network, first, last)
+}
+
+fn run_report(store: Path, options: ReportOptions) -> u8 {
+  network = rules.parse(io.read(options.rules.path())) catch e {
+    return io.report(exit_bad_setup, "podcount: can't use the rules: {e}")
   }
+
+  counted = count_stored(store, network, options.from, options.to else options.from)
+  io.write_stdout(report.as_text(counted))
+  if counted.all(day => day.is_complete()) { 0 } else { exit_incomplete }
+}
+
+fn run(store: Path, command: Command) -> u8 {
+  match command {
+    :sync(options) => run_sync(store, options)
+    :report(options) => run_report(store, options)
+  }
+}
+
+fn main() -> u8 {
+  options = cli.read<Options>("podcount") catch e { return cli.report(e) }
+  run(options.store.path(), options.command) catch e { io.report(exit_io_failed, "podcount: {e}") }
 }

@@ -5,12 +5,13 @@ import server/scenarios {
   wait, write_file,
 }
 import ./fake_hosts { FakeHosts }
-import ./samples { checksum }
+import ./samples { checksum, line, rules_json }
 
 with scenarios
 with Peers = FakeHosts.new()
 
 const sync_command = "sync --store store"
+const report_command = "report --store store --rules rules.json --from 2027-02-01"
 
 fn with_hosts(scene: fn()) {
   variables: [Str] = [
@@ -19,7 +20,13 @@ fn with_hosts(scene: fn()) {
     "HOST_A_TOKEN=token-a",
     "HOST_B_TOKEN=token-b",
   ]
-  scenarios.run(main, autostart: false, settings: variables, scene)
+  scenarios.run(
+    main,
+    autostart: false,
+    settings: variables,
+    files: [("rules.json", rules_json)],
+    scene,
+  )
 }
 
 fn stored_path(host: Str, hour: Str, contents: Str) -> Text {
@@ -59,9 +66,9 @@ test "one host's trouble doesn't stop the other's logs" {
   with_hosts(() => {
     Peers.publish("b", "2027-02-01T10", "log")
     set_peer("a", each(:down, :stall, :status(401), :status(404), :status(500)))
-    run = run_command(sync_command)
-    expect run.exit_code == 1 and run.stderr.contains("host a: can't list its logs")
-    expect run.stdout.contains("host b: 1 fetched")
+    ran = run_command(sync_command)
+    expect ran.exit_code == 1 and ran.stderr.contains("host a: can't list its logs")
+    expect ran.stdout.contains("host b: 1 fetched")
   })
 }
 
@@ -75,8 +82,8 @@ test "a listing that's malformed or never ends is refused" {
       `{}`,
     )
     set_peer_behavior("a", Behavior { path: "/logs.json", body })
-    run = run_command(sync_command)
-    expect run.exit_code == 1 and run.stderr.contains("host a: can't list its logs")
+    ran = run_command(sync_command)
+    expect ran.exit_code == 1 and ran.stderr.contains("host a: can't list its logs")
   })
 }
 
@@ -84,8 +91,8 @@ test "a download that doesn't match its checksum isn't kept, and the next is sti
   with_hosts(() => {
     for hour in 10..12 { Peers.publish("a", "2027-02-01T{hour}", "whole") }
     set_peer_behavior("a", Behavior { path: "/logs/2027-02-01T10.jsonl", body: "who" })
-    run = run_command(sync_command)
-    expect run.exit_code == 1 and run.stderr.contains("host a: can't fetch 2027-02-01T10")
+    ran = run_command(sync_command)
+    expect ran.exit_code == 1 and ran.stderr.contains("host a: can't fetch 2027-02-01T10")
     expect read_file(stored_path("a", "2027-02-01T10", "whole")) is none
     expect read_file(stored_path("a", "2027-02-01T11", "whole")) == "whole"
   })
@@ -95,9 +102,9 @@ test "a host that stops answering is left for the next sync" {
   with_hosts(() => {
     for hour in 10..20 { Peers.publish("a", "2027-02-01T{hour}", "log") }
     set_peer_behavior("a", Behavior { path: "/logs/", response: :stall })
-    run = run_command(sync_command)
-    expect run.exit_code == 1 and run.stderr.contains("stopped answering")
-    expect run.stderr.count("can't fetch") == 3
+    ran = run_command(sync_command)
+    expect ran.exit_code == 1 and ran.stderr.contains("stopped answering")
+    expect ran.stderr.count("can't fetch") == 3
 
     set_peer("a", :ok)
     expect run_command(sync_command).stdout.starts_with("host a: 10 fetched")
@@ -120,5 +127,107 @@ test "sync needs two different hosts" {
     expect unset.exit_code == 2 and unset.stderr.contains("HOST_B_URL isn't set")
     same = run_command("HOST_B_URL={peer_address("a")} {sync_command}")
     expect same.exit_code == 2 and same.stderr.contains("are the same")
+  })
+}
+
+// ## Reporting
+
+fn publish_quiet_day() {
+  for host in HostName.all {
+    for hour in 0..24 {
+      Peers.publish(host.name, "2027-02-01T{hour.zero_pad(2)}", "")
+    }
+  }
+}
+
+// Publishes a log in which some of one episode reached one listener.
+fn publish_bees(host: Str, hour: Str, listener: Str, start: Int, end: Int) {
+  Peers.publish(host, hour, line(hour, listener, "/bees.mp3", start, end))
+}
+
+fn sync_and_report() -> CommandResult {
+  expect run_command(sync_command).exit_code == 0
+  run_command(report_command)
+}
+
+test "a day is incomplete until its late logs arrive, and stays complete when they expire" {
+  with_hosts(() => {
+    publish_bees("a", "2027-02-01T01", "ann", 0, 40)
+    early = """
+      2027-02-01  0 downloads  INCOMPLETE
+        ! host a, 2027-02-01T00: no log was listed
+        ! host a, 2027-02-01T02 to 2027-02-01T23: no log was listed
+        ! host b, 2027-02-01T00 to 2027-02-01T23: no log was listed
+
+      """
+    expect sync_and_report() == CommandResult { exit_code: 1, stdout: early }
+
+    publish_quiet_day()
+    publish_bees("a", "2027-02-01T01", "ann", 0, 40)
+    publish_bees("b", "2027-02-01T07", "ann", 30, 60)
+    complete = CommandResult { stdout: "2027-02-01  1 download\n  bees: 1\n" }
+    expect sync_and_report() == complete
+
+    Peers.expire_all()
+    expect sync_and_report() == complete
+  })
+}
+
+test "a replaced log takes back its scraps, and an empty one takes back everything" {
+  with_hosts(() => {
+    publish_quiet_day()
+    publish_bees("a", "2027-02-01T01", "ann", 0, 40)
+    publish_bees("b", "2027-02-01T07", "ann", 40, 80)
+    expect sync_and_report().stdout.starts_with("2027-02-01  1 download\n")
+
+    Peers.publish("b", "2027-02-01T07", each("", line("2027-02-01T07", "ann", "/bees.mp3", 90, 99)))
+    expect sync_and_report() == CommandResult { stdout: "2027-02-01  0 downloads\n" }
+  })
+}
+
+test "a replaced log stops counting even if its replacement can't be fetched" {
+  with_hosts(() => {
+    publish_quiet_day()
+    publish_bees("a", "2027-02-01T01", "ann", 0, 100)
+    expect sync_and_report().stdout.starts_with("2027-02-01  1 download\n")
+
+    publish_bees("a", "2027-02-01T01", "bo", 0, 100)
+    set_peer_behavior("a", Behavior { path: "/logs/", response: :status(503) })
+    expect run_command(sync_command).exit_code == 1
+    stdout = """
+      2027-02-01  0 downloads  INCOMPLETE
+        ! host a, 2027-02-01T01: the latest version hasn't been fetched
+
+      """
+    expect run_command(report_command) == CommandResult { exit_code: 1, stdout }
+  })
+}
+
+test "requests that can't be attributed or read are remarked on" {
+  with_hosts(() => {
+    hour = "2027-02-01T01"
+    log = line(hour, "-", "/bees.mp3", 0, 100)
+      + line(hour, "ann", "/odd", 0, 100)
+      + line(hour, "ann", "/new\u{1b}.mp3", 0, 100).repeat(2)
+      + line("2027-02-01T02", "ann", "/bees.mp3", 0, 100)
+    publish_quiet_day()
+    Peers.publish("b", hour, log)
+    stdout = """
+      2027-02-01  0 downloads  INCOMPLETE
+        ! host b, 2027-02-01T01: 1 line can't be read, first line 5: its time is outside the log's hour
+        ? 1 request with no listener token
+        ? 3 requests for paths that aren't in the rules, most often /new\u{fffd}.mp3
+
+      """
+    expect sync_and_report() == CommandResult { exit_code: 1, stdout }
+  })
+}
+
+test "a report needs a store, rules and days in order" {
+  with_hosts(() => {
+    expect run_command(report_command).exit_code == 3
+    expect run_command("{report_command} --to 2027-01-31").exit_code == 2
+    write_file("rules.json", `{}`)
+    expect run_command(report_command).exit_code == 2
   })
 }

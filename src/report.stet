@@ -1,0 +1,66 @@
+// Writes out the counted days.
+import printf
+import ./archives { HostName }
+import ./days { Day, Flaw, Gap }
+
+// Each day has its total and its episodes that were downloaded, and then its remarks.
+pub fn as_text(counted: [Day]) -> Text {
+  var text = ""
+  for day in counted {
+    total = day.downloads.values().sum().with_noun("download", "downloads")
+    text.add("{day.date}  {total}{if day.is_complete() { "" } else { "  INCOMPLETE" }}\n")
+    episodes = day.downloads.keys()
+      .sorted()
+      .map(episode => "{episode}: {day.downloads[episode].with_commas()}")
+
+    // A remark may quote a path, which anyone who calls the hosts can choose.
+    for line in episodes + remarks(day) { text.add("  {printf.replace_control_chars(line)}\n") }
+  }
+
+  text
+}
+
+// Says which logs the day lacks, and which of its requests couldn't be attributed.
+pub fn remarks(day: Day) -> List<Text> {
+  var lines = HostName.all.flat_map(host => describe_gaps(day.gaps.filter(gap => gap.host == host)))
+  if day.requests_with_no_token > 0 {
+    lines.push("? {in_requests(day.requests_with_no_token)} with no listener token")
+  }
+
+  if day.unknown_paths.entry_list().max_by(entry => entry.value) is some(commonest) {
+    total = in_requests(day.unknown_paths.values().sum())
+    lines.push("? {total} for paths that aren't in the rules, most often {commonest.key}")
+  }
+
+  lines
+}
+
+fn in_requests(count: Int) -> Text { count.with_noun("request", "requests") }
+
+// Gives one line to each run of hours that have the same flaw. The gaps are one host's, in order.
+fn describe_gaps(gaps: [Gap]) -> List<Text> {
+  var lines = List<Text>(), run_start = 0
+  for at, gap in gaps {
+    if gaps.get(at + 1) is some(next)
+        and next.flaw == gap.flaw
+        and next.hour.start() == gap.hour.end() {
+      continue
+    }
+
+    hours = if run_start == at { "{gap.hour}" } else { "{gaps[run_start].hour} to {gap.hour}" }
+    lines.push("! host {gap.host}, {hours}: {describe(gap.flaw)}")
+    run_start = at + 1
+  }
+
+  lines
+}
+
+fn describe(flaw: Flaw) -> Text {
+  match flaw {
+    :absent(absence) => absence.message
+    :unreadable(bad) => {
+      count = bad.count.with_noun("line", "lines")
+      "{count} can't be read, first line {bad.first_number}: {bad.first_reason}"
+    }
+  }
+}
