@@ -1,11 +1,12 @@
 // podcount sync --store DIR [--recheck]
-// podcount report --store DIR --rules FILE --from DATE [--to DATE]
+// podcount report --store DIR --rules FILE --from DATE [--to DATE] [--csv]
 //
 // HOST_A_URL and HOST_B_URL say where the two download hosts keep their logs, and HOST_A_TOKEN and
 // HOST_B_TOKEN are their tokens, if they need any.
 import cli
 import client
 import io
+import system
 import tasks
 import time
 import ./archives { HostName }
@@ -33,6 +34,7 @@ data ReportOptions {
   rules: cli.File,  // the network's threshold, robots and editions, in JSON
   from: time.Date,  // the first day, in UTC
   to: time.Date?,   // the last day, if there's more than one
+  csv: Bool,        // print CSV, and put the remarks on standard error
 } where from <= (to else from), "--to is before --from"
 
 Options is cli.Cli { store as "--store DIR", command as "COMMAND" }
@@ -79,7 +81,15 @@ fn run_report(store: Path, options: ReportOptions) -> u8 {
   }
 
   counted = count_stored(store, network, options.from, options.to else options.from)
-  io.write_stdout(report.as_text(counted))
+  if options.csv {
+    io.write_stdout(report.as_csv(counted, network.episodes()))
+    for day in counted {
+      for remark in report.remarks(day) { Log.line(system.unquoted_line("{day.date} {remark}")) }
+    }
+  } else {
+    io.write_stdout(report.as_text(counted))
+  }
+
   if counted.all(day => day.is_complete()) { 0 } else { exit_incomplete }
 }
 

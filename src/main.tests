@@ -223,6 +223,29 @@ test "requests that can't be attributed or read are remarked on" {
   })
 }
 
+test "the CSV has every episode on every day, with the day's status" {
+  with_hosts(() => {
+    publish_quiet_day()
+    publish_bees("a", "2027-02-01T01", "ann", 0, 100)
+    expect run_command(sync_command).exit_code == 0
+    stdout = """
+      date,episode,downloads,status
+      2027-02-01,bees,1,complete
+      2027-02-01,tides,0,complete
+      2027-02-02,bees,0,incomplete
+      2027-02-02,tides,0,incomplete
+
+      """
+    stderr = """
+      2027-02-02 ! host a, 2027-02-02T00 to 2027-02-02T23: no log was listed
+      2027-02-02 ! host b, 2027-02-02T00 to 2027-02-02T23: no log was listed
+
+      """
+    expect run_command("{report_command} --to 2027-02-02 --csv")
+      == CommandResult { exit_code: 1, stdout, stderr }
+  })
+}
+
 test "a report needs a store, rules and days in order" {
   with_hosts(() => {
     expect run_command(report_command).exit_code == 3

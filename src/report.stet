@@ -1,4 +1,5 @@
 // Writes out the counted days.
+import csv
 import printf
 import ./archives { HostName }
 import ./days { Day, Flaw, Gap }
@@ -18,6 +19,20 @@ pub fn as_text(counted: [Day]) -> Text {
   }
 
   text
+}
+
+// Every episode has a row for every day, so that a day with no downloads still shows its status.
+pub fn as_csv(counted: [Day], episodes: [Text]) -> Text {
+  var sheet = csv.Writer.for_programs(',', line_ending: :lf)
+  sheet.write_row(["date", "episode", "downloads", "status"])
+  for day in counted {
+    status = if day.is_complete() { "complete" } else { "incomplete" }
+    for episode in episodes {
+      sheet.write_row(["{day.date}", episode, "{day.downloads.get(episode) else 0}", status])
+    }
+  }
+
+  sheet.take_text()
 }
 
 // Says which logs the day lacks, and which of its requests couldn't be attributed.

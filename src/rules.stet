@@ -78,6 +78,10 @@ fn Threshold.bytes_needed(self, audio_bytes: Size, length: Positive) -> Int {
   audio_bytes.mul_div(part, whole, :ceiling) else panic("a share is no larger than the whole")
 }
 
+pub fn Rules.episodes(self) -> List<Text> {
+  Set.of(@editions.map(edition => edition.episode)).keys().sorted()
+}
+
 // Returns the position in `editions` of the one that's served at this path.
 pub fn Rules.find_edition(self, path: Str) -> Size? { @edition_by_path.get(path) }
 
