@@ -70,3 +70,88 @@ test "unreadable lines mark their day, and the log's other lines still count" {
   expect totals(days) == [1, 0, 0]
   expect days[0].gaps is [Gap { flaw: :unreadable(BadLines { count: 2, first_number: 2, .. }), .. }]
 }
+
+// ## A slow model
+
+// There are few choices of each thing, so that requests often meet.
+table Slot        | hour: Int {
+  first_hour      | 0
+  midday          | 12
+  before_midnight | 23
+  after_midnight  | 24
+  third_day       | 50
+}
+
+table File | path: Str      | episode: Str {
+  tides    | "/tides.mp3"   | "tides"
+  tides_2  | "/tides-2.mp3" | "tides"
+  bees     | "/bees.mp3"    | "bees"
+}
+
+table WindowSize | hours: Int {
+  half_day       | 12
+  day            | 24
+  quarter_week   | 42
+  week           | 168
+}
+
+type Who = ann | bo | robot
+type Tens = Int where 0 <= it <= 12
+data Sent { host: HostName, slot: Slot, who: Who, file: File, start: Tens, size: Tens }
+
+fn Slot.written(self) -> Text { "2027-02-0{1 + @hour / 24}T{(@hour % 24).zero_pad(2)}" }
+
+fn logged(sent: [Sent], host: HostName) -> List<(Text, Text)> {
+  sent.filter(one => one.host == host).map(one => {
+    // The robot has Ann's token, and mustn't help her to the threshold.
+    listener = if one.who is :robot { "ann" } else { one.who.name }
+    agent = if one.who is :robot { "ExampleBot" } else { "Player" }
+    at = one.slot.written()
+    (at, line(at, listener, one.file.path, one.start * 10, (one.start + one.size) * 10, agent))
+  })
+}
+
+// Plays the requests in order, a byte at a time, and counts downloads by day and episode.
+fn model_downloads(sent: [Sent], window_hours: Int) -> List<Map<Text, Int>> {
+  var by_day = List.filled(3, Map<Text, Int>())
+  var received = Map<(Int, Who, File), Set<Int>>(), done = Set<(Int, Who, Text)>()
+  for one in sent.sorted_by(one => one.slot.hour) {
+    if one.who is :robot { continue }
+    window = one.slot.hour / window_hours
+    edit audio = received.get_or_insert((window, one.who, one.file), Set())
+    for byte in one.start * 10..(one.start + one.size) * 10 {
+      is_audio = if one.file is :tides { 10 <= byte < 50 or 100 <= byte < 160 } else { byte < 100 }
+      if is_audio { audio.add(byte) }
+    }
+
+    if audio.size >= 60 and done.add((window, one.who, one.file.episode)) {
+      by_day[one.slot.hour / 24].increment(one.file.episode)
+    }
+  }
+
+  by_day
+}
+
+test "counts and marks match the model, whatever the logs held before" (
+  replaced: List<Sent>,
+  sent: List<Sent>,
+  size: WindowSize,
+  missing_from_b: Slot?,
+) {
+  missing = Slot.all.filter(slot => missing_from_b == slot).map(slot => slot.written())
+  _ = [archive(:a, logged(replaced, :a)), archive(:b, logged(replaced, :b), missing)]
+  sources = [archive(:a, logged(sent, :a)), archive(:b, logged(sent, :b), missing)]
+  days = counted(sources, size.hours)
+
+  known = sent.filter(one => one.host is :a or missing_from_b != one.slot)
+  expect days.map(day => day.downloads) == model_downloads(known, size.hours)
+  for at, day in days {
+    is_in_doubt = missing_from_b is some(slot) and any later in at * 24..at * 24 + 24 {
+      later >= slot.hour and later / size.hours == slot.hour / size.hours
+    }
+
+    expect day.is_complete() == not is_in_doubt
+  }
+
+  expect counted(sources, size.hours, first: 3) == days[2..]
+}
