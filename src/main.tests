@@ -1,8 +1,8 @@
 // These tests run the real main against two fake hosts, on a simulated disk, network and clock.
 // Each begins on 2027-03-01 at 09:00 UTC.
 import server/scenarios {
-  Behavior, CommandResult, Peers, peer_address, read_file, run_command, set_peer, set_peer_behavior,
-  wait, write_file,
+  Behavior, CommandResult, Peers, check_concurrent, peer_address, read_file, run_command, set_peer,
+  set_peer_behavior, wait, write_file,
 }
 import ./fake_hosts { FakeHosts }
 import ./samples { checksum, line, rules_json }
@@ -252,5 +252,34 @@ test "a report needs a store, rules and days in order" {
     expect run_command("{report_command} --to 2027-01-31").exit_code == 2
     write_file("rules.json", `{}`)
     expect run_command(report_command).exit_code == 2
+  })
+}
+
+// ## Failures and races
+
+// Ann's download has been synced, and host a then replaces its log with one that has Bo's.
+fn replace_a_synced_log() {
+  publish_bees("a", "2027-02-01T01", "ann", 0, 100)
+  expect sync_and_report().stdout.contains("bees: 1")
+  Peers.publish("a", "2027-02-01T01", line("2027-02-01T01", "bo", "/tides.mp3", 0, 160))
+}
+
+test "whatever fails, a report has the old log, the new one or a mark, and the next sync mends it" {
+  with_hosts(() => {
+    replace_a_synced_log()
+    synced = simulate(() => run_command(sync_command))
+    after = run_command(report_command).stdout
+    signs: [Str] = ["bees: 1", "tides: 1", "T01: the latest version hasn't been fetched"]
+    expect signs.count(sign => after.contains(sign)) == 1
+    if synced.exit_code == 0 { expect after.contains("tides: 1") }
+
+    expect sync_and_report().stdout.starts_with("2027-02-01  1 download  INCOMPLETE\n  tides: 1\n")
+  })
+}
+
+test "two commands at once act as if one ran after the other" {
+  with_hosts(() => {
+    replace_a_synced_log()
+    check_concurrent(each(sync_command, report_command), each(sync_command, report_command))
   })
 }
