@@ -11,8 +11,8 @@ import ./windows { Window }
 pub data BadLines { count: Int, first_number: Int, first_reason: Text }
 pub type Flaw = absent(Absence) | unreadable(BadLines)
 
-// A log that's missing, in whole or in part.
-pub data Gap { host: HostName, hour: Hour, flaw: Flaw }
+// A run of hours whose logs are missing from one host, in whole or in part.
+pub data Gap { host: HostName, first: Hour, last: Hour, flaw: Flaw }
 
 pub data Day {
   date: time.Date,
@@ -33,13 +33,13 @@ pub fn count(sources: [Archive], network: Rules, first: time.Date, last: time.Da
       hour = Hour { date, of_day }
       for archive in sources {
         flaw = read_log(archive, hour, network, edit window, edit day) else continue
-        window_gaps.push(Gap { host: archive.host, hour, flaw })
+        add_gap(edit window_gaps, Gap { host: archive.host, first: hour, last: hour, flaw })
       }
 
       ends_window = hour.place_in_window(network.window_hours) == network.window_hours - 1
       if ends_window or of_day == 23 {
         for download in window.count_new() { day.downloads.increment(download.episode) }
-        day.gaps.extend(window_gaps)
+        for gap in window_gaps { add_gap(edit day.gaps, gap) }
       }
 
       if ends_window {
@@ -52,6 +52,18 @@ pub fn count(sources: [Archive], network: Rules, first: time.Date, last: time.Da
   }
 
   days
+}
+
+// Joins the gap to its host's latest one, if it follows on from that.
+fn add_gap(edit gaps: List<Gap>, gap: Gap) {
+  if edit gaps.last_where(earlier => earlier.host == gap.host) is some(latest) {
+    if latest.flaw == gap.flaw and latest.last.end() == gap.first.start() {
+      latest.last = gap.last
+      return
+    }
+  }
+
+  gaps.push(gap)
 }
 
 // Returns the first day whose logs can affect this one's count.

@@ -60,8 +60,15 @@ test "a missing log marks its day, and the rest of its window" {
   sources = [archive(:a, []), archive(:b, [], missing: ["2027-02-02T23"])]
   expect counted(sources, 24).map(day => day.is_complete()) == [true, false, true]
   expect counted(sources, 168).map(day => day.is_complete()) == [true, false, false]
+  late = hour("2027-02-02T23")
   expect counted(sources, 168, first: 3)[0].gaps
-    == [Gap { host: :b, hour: hour("2027-02-02T23"), flaw: :absent(:not_listed) }]
+    == [Gap { host: :b, first: late, last: late, flaw: :absent(:not_listed) }]
+}
+
+test "a run of missing hours is one gap, even across windows" {
+  a = archive(:a, [], missing: ["2027-02-01T11", "2027-02-01T12", "2027-02-01T14"])
+  gaps = counted([a], each(1, 12, 24))[0].gaps
+  expect gaps.map(gap => (gap.first.of_day, gap.last.of_day)) == [(11, 12), (14, 14)]
 }
 
 test "unreadable lines mark their day, and the log's other lines still count" {

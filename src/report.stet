@@ -1,7 +1,6 @@
 // Writes out the counted days.
 import csv
 import printf
-import ./archives { HostName }
 import ./days { Day, Flaw, Gap }
 
 // Each day has its total and its episodes that were downloaded, and then its remarks.
@@ -37,7 +36,7 @@ pub fn as_csv(counted: [Day], episodes: [Text]) -> Text {
 
 // Says which logs the day lacks, and which of its requests couldn't be attributed.
 pub fn remarks(day: Day) -> List<Text> {
-  var lines = HostName.all.flat_map(host => describe_gaps(day.gaps.filter(gap => gap.host == host)))
+  var lines = day.gaps.sorted_by(gap => Int(gap.host)).map(describe_gap)
   if day.requests_with_no_token > 0 {
     lines.push("? {in_requests(day.requests_with_no_token)} with no listener token")
   }
@@ -52,25 +51,12 @@ pub fn remarks(day: Day) -> List<Text> {
 
 fn in_requests(count: Int) -> Text { count.with_noun("request", "requests") }
 
-// Gives one line to each run of hours that have the same flaw. The gaps are one host's, in order.
-fn describe_gaps(gaps: [Gap]) -> List<Text> {
-  var lines = List<Text>(), run_start = 0
-  for at, gap in gaps {
-    if gaps.get(at + 1) is some(next)
-        and next.flaw == gap.flaw
-        and next.hour.start() == gap.hour.end() {
-      continue
-    }
-
-    hours = if run_start == at { "{gap.hour}" } else { "{gaps[run_start].hour} to {gap.hour}" }
-    lines.push("! host {gap.host}, {hours}: {describe(gap.flaw)}")
-    run_start = at + 1
-  }
-
-  lines
+fn describe_gap(gap: Gap) -> Text {
+  hours = if gap.first == gap.last { "{gap.first}" } else { "{gap.first} to {gap.last}" }
+  "! host {gap.host}, {hours}: {describe_flaw(gap.flaw)}"
 }
 
-fn describe(flaw: Flaw) -> Text {
+fn describe_flaw(flaw: Flaw) -> Text {
   match flaw {
     :absent(absence) => absence.message
     :unreadable(bad) => {
