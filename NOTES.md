@@ -6,7 +6,7 @@
   is judged as two, and may count in both or in neither. A window that began with each listener's
   first request would avoid that, but one missing log could then put every later day in doubt.
 - **What do the hosts' listings and logs look like?** The spec names no vendor, so both hosts are
-  taken to speak one small protocol of this program's own, with one log for each hour.
+  taken to speak one small protocol of this program's own, which README.md describes.
 - **Do both hosts give a listener the same token?** They're taken to. If they don't, bytes can't be
   merged across hosts, and one person can count twice.
 - **Is a log that leaves a host's listing withdrawn, or just expired?** It's taken to have expired,
@@ -19,3 +19,21 @@
 4. A listener counts at most once per episode in each counting window.
 5. A replaced log file removes everything its earlier version contributed.
 6. A day is never shown as complete while a log that could change its count is missing.
+
+## Other rules
+- A download belongs to the day on which it reached the threshold.
+- Windows are laid end to end from Monday, 1970-01-05. A missing log marks its own day, and the later
+  days that its window reaches.
+- A log stops counting as soon as a sync has listed its replacement, even if that can't be fetched.
+  Its file is removed once the replacement has arrived. No other log is ever removed.
+- A listing is used only if all of its pages arrive and make sense.
+- A log whose hour isn't over is left for a later sync.
+- One host's failure doesn't stop the other's sync, and one log's doesn't stop the next. But after
+  three downloads in a row have timed out, the rest of that host's are left for the next sync.
+- The two hosts' URLs have to differ.
+- Only a GET that got 200 or 206 delivers anything. A path's query is ignored, so each edition needs
+  a path of its own.
+- A listener token that's missing, blank or "-" is no token. Such requests, and those for unknown
+  paths, don't make a day incomplete.
+- A log's readable lines count even if others are unreadable. Blank lines are skipped.
+- A sync waits for other runs on the same store, and a report waits for a sync.
