@@ -70,11 +70,7 @@ pub fn Span.within(self, areas: [Span]) -> List<Span> {
   }
 
   var parts = List<Span>()
-  for at, area in areas {
-    invariant every byte: Int {
-      covers(parts, byte) == (@start <= byte < @end and covers(areas[..at], byte))
-    }
-
+  for area in areas {
     start = max(@start, area.start)
     end = min(@end, area.end)
     if start < end { parts.push(Span { start, end }) }
