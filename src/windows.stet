@@ -15,7 +15,13 @@ pub type Window {
 }
   claim every transfer, _ in @audio_received { transfer.edition < @editions.size }
 
-pub fn Window.new(editions: [Edition]) -> Window { Window { editions } }
+pub fn Window.new(editions: [Edition]) -> Window {
+  claim result.editions == editions
+    and result.audio_received.is_empty()
+    and result.counted.is_empty()
+
+  Window { editions }
+}
 
 spec fn Window.has_received(self, transfer: Transfer, byte: Int) -> Bool {
   @audio_received.get(transfer) is some(received) and covers(received, byte)
@@ -43,7 +49,7 @@ pub fn Window.record(edit self, delivery: Delivery) {
           and covers(@editions[delivery.edition].audio, byte)))
   }
 
-  claim identical(@counted, old @counted)
+  claim identical(@counted, old @counted) and @editions == old @editions
 
   audio = delivery.span.within(@editions[delivery.edition].audio)
   key = Transfer { listener: delivery.listener, edition: delivery.edition }
@@ -61,7 +67,7 @@ pub fn Window.count_new(edit self) -> Set<Download> {
     @counted.has(download) == ((old @counted).has(download) or result.has(download))
   }
 
-  claim identical(@audio_received, old @audio_received)
+  claim identical(@audio_received, old @audio_received) and @editions == old @editions
 
   var new = Set<Download>()
   for transfer, received in @audio_received {
