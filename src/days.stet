@@ -3,7 +3,7 @@
 import io
 import time
 import ./archives { Absence, Archive, HostName }
-import ./hours { Hour }
+import ./hours { Hour, midnight, window_start }
 import ./requests
 import ./rules { Rules }
 import ./windows { Window }
@@ -68,6 +68,14 @@ fn add_gap(edit gaps: List<Gap>, gap: Gap) {
 
 // Returns the first day whose logs can affect this one's count.
 fn start_of_window(date: time.Date, network: Rules) -> time.Date {
+  // No hour of the window is skipped, and no day is read that has none of it.
+  spec start = window_start(midnight(date), network.window_hours)
+  claim every hour: Hour {
+    if hour.number() >= start { hour.number() >= midnight(result) }
+  }
+
+  claim start < midnight(result) + 24 and midnight(result) <= midnight(date)
+
   hours_before = Hour { date, of_day: 0 }.place_in_window(network.window_hours)
   earliest_date = time.Date { year: 0, month: 1, day: 1 }  // No log can be older.
   date.plus_days(-hours_before.ceil_div(24)) else earliest_date

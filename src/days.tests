@@ -65,6 +65,34 @@ test "a missing log marks its day, and the rest of its window" {
     == [Gap { host: :b, first: late, last: late, flaw: :absent(:not_listed) }]
 }
 
+// Windows of 42 hours begin at 02-01T00 and 02-02T18.
+test "a report looks back to a window that began partway through an earlier day" {
+  lines = [
+    bees("2027-02-02T17", 0, 100),
+    bees("2027-02-02T18", 0, 30),
+    bees("2027-02-03T05", 30, 60),
+  ]
+  expect totals(counted([archive(:a, lines)], 42, first: 3)) == [1]
+
+  again = [bees("2027-02-02T18", 0, 100), bees("2027-02-03T05", 0, 100)]
+  expect totals(counted([archive(:a, again)], 42, first: 3)) == [0]
+}
+
+test "a report is marked for a log that's missing from such a window, and not from the one before" {
+  inside = archive(:a, [], missing: ["2027-02-02T18"])
+  expect not counted([inside], 42, first: 3)[0].is_complete()
+  outside = archive(:b, [], missing: ["2027-02-02T17"])
+  expect counted([outside], 42, first: 3)[0].is_complete()
+}
+
+test "a window can reach back past the first date that there is" {
+  network = rules.parse(rules_json.replace(": 24", ": {each(168, Int.max_value())}"))
+  date = time.Date { year: 0, month: 1, day: 2 }
+  [day] =
+    count([archives.open("store", :a)], network, date, date) else panic("one day is asked for")
+  expect day.gaps.map(gap => "{gap.first} {gap.last}") == ["0000-01-01T00 0000-01-02T23"]
+}
+
 test "a run of missing hours is one gap, even across windows" {
   a = archive(:a, [], missing: ["2027-02-01T11", "2027-02-01T12", "2027-02-01T14"])
   gaps = counted([a], each(1, 12, 24))[0].gaps
@@ -86,6 +114,7 @@ table Slot        | hour: Int {
   midday          | 12
   before_midnight | 23
   after_midnight  | 24
+  second_evening  | 44
   third_day       | 50
 }
 
@@ -160,5 +189,6 @@ test "counts and marks match the model, whatever the logs held before" (
     expect day.is_complete() == not is_in_doubt
   }
 
+  expect counted(sources, size.hours, first: 2) == days[1..]
   expect counted(sources, size.hours, first: 3) == days[2..]
 }

@@ -20,16 +20,39 @@ pub Hour is FromText {
   }
 }
 
-pub fn Hour.start(self) -> Moment { @date.start_of_day() + 1h * @of_day }
+// Claims give a time as the number of hours since 1970 began.
+pub spec fn midnight(date: time.Date) -> Int { time.epoch_day(date) * 24 }
 
-pub fn Hour.end(self) -> Moment { @start() + 1h }
+pub spec fn Hour.number(self) -> Int { midnight(@date) + @of_day }
+
+pub fn Hour.start(self) -> Moment {
+  claim result.micros() == @number() * 3_600_000_000
+
+  @date.start_of_day() + 1h * @of_day
+}
+
+pub fn Hour.end(self) -> Moment {
+  claim result.micros() == (@number() + 1) * 3_600_000_000
+
+  @start() + 1h
+}
 
 // Windows are laid end to end from Monday, 1970-01-05, so that one of a week begins on a Monday.
 const first_monday = 4
 
+// The first hour of the counting window that `hour` is in.
+pub spec fn window_start(hour: Int, window_hours: Int) -> Int {
+  require window_hours > 0
+  claim result <= hour < result + window_hours
+
+  monday = midnight(time.Date { year: 1970, month: 1, day: 5 })
+  monday + (hour - monday).floor_div(window_hours) * window_hours
+}
+
 // Returns how many hours of its counting window come before this one.
 pub fn Hour.place_in_window(self, window_hours: Int) -> Int {
   require window_hours > 0
+  claim result == @number() - window_start(@number(), window_hours)
 
   ((@date.day_number() - first_monday) * 24 + @of_day).floor_mod(window_hours)
 }
