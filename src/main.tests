@@ -33,6 +33,10 @@ fn stored_path(host: Str, hour: Str, contents: Str) -> Text {
   "store/{host}/{hour}.{checksum(contents)}.jsonl"
 }
 
+fn moment(text: Str) -> Moment { time.parse(text) else panic("the test names a time") }
+
+fn wait_until(text: Str) { wait(moment(text) - Clock.now()) }
+
 // ## Syncing
 
 test "sync reads every page, and later fetches only late and replaced logs" {
@@ -57,8 +61,21 @@ test "a log isn't fetched until its hour is over" {
   with_hosts(() => {
     Peers.publish("a", "2027-03-01T09", "")
     expect run_command(sync_command).stdout.starts_with("host a: 0 fetched")
-    wait(1h)
+    wait_until("2027-03-01T09:59:59Z")
+    expect run_command(sync_command).stdout.starts_with("host a: 0 fetched")
+    wait_until("2027-03-01T10:00:00Z")
     expect run_command(sync_command).stdout.starts_with("host a: 1 fetched")
+  })
+}
+
+test "a listing that was asked for before the hour ended doesn't finish its log" {
+  with_hosts(() => {
+    Peers.publish("a", "2027-03-01T09", "")
+    set_peer_behavior("a", Behavior { delay: 10s })
+    wait_until("2027-03-01T09:59:55Z")
+    ran = run_command(sync_command)
+    expect ran.exit_code == 0 and ran.stdout.starts_with("host a: 0 fetched")
+    expect Clock.now() > moment("2027-03-01T10:00:00Z")
   })
 }
 

@@ -13,6 +13,18 @@ pub fn from_host(host: LogHost, store: Path, recheck: Bool) -> Outcome {
   // A replacement is on record before it's fetched, so a failure can't leave the old log counting.
   claim before LogHost.download(_, _, _) { Archive.note_listed returned _ }
 
+  // What goes on record is each listed log whose hour the clock says is over, and no other.
+  claim before Archive.note_listed(_, noted) {
+    last LogHost.list returned offered
+      and any Clock.now returned now {
+        every version: Version {
+          noted.has(version) == (offered.has(version) and version.hour.start() + 1h <= now)
+        }
+      }
+  }
+
+  claim if succeeds { LogHost.list failed _ or Archive.note_listed returned _ }
+
   var archive = archives.open(store, host.name)
   asked_at = Clock.now()
   listed = host.list() catch e { return Outcome { problems: ["can't list its logs: {e}"] } }
