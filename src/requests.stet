@@ -28,6 +28,16 @@ pub type Request =
 
 // Reads a line from the log for `hour`.
 pub fn read_line(text: [u8], hour: Hour, network: Rules) -> Request {
+  // A line is judged only if it's a request's JSON, from within the hour. Any other is unreadable.
+  claim if json.decode<Line>(text) fails _ { result is :unreadable(_) }
+  claim if json.decode<Line>(text) returns line {
+    if line.time.micros().floor_div(3_600_000_000) == hour.number() {
+      result == classify(line, network)
+    } else {
+      result is :unreadable(_)
+    }
+  }
+
   line = json.decode<Line>(text) catch e { return :unreadable("{e}") }
   if not hour.start() <= line.time < hour.end() {
     return :unreadable("its time is outside the log's hour")
@@ -36,12 +46,46 @@ pub fn read_line(text: [u8], hour: Hour, network: Rules) -> Request {
   classify(line, network)
 }
 
+// Whether the line's body is part of a file, and went to someone who isn't known as a robot.
+spec fn Line.sent_file_to_person(self, network: Rules) -> Bool {
+  @method == "GET"
+    and (@status == 200 or @status == 206)
+    and @bytes > @header_bytes
+    and not network.is_robot(@agent else "")
+}
+
+spec fn Line.edition(self, network: Rules) -> Size? { network.find_edition(@path.cut('?').0) }
+
+spec fn Line.has_token(self) -> Bool {
+  @listener is some(token) and not token.is_blank() and token != "-"
+}
+
+// Whether the line says that these bytes of this edition reached this listener.
+spec fn Line.delivers(self, delivery: Delivery, network: Rules) -> Bool {
+  @sent_file_to_person(network)
+    and @edition(network) == delivery.edition
+    and @has_token()
+    and @listener == delivery.listener
+    and (if @status == 200 { delivery.span.start == 0 } else { @offset == delivery.span.start })
+    and delivery.span.end - delivery.span.start == @bytes - @header_bytes
+}
+
 fn classify(line: Line, network: Rules) -> Request {
   // A robot is never credited, and nobody is credited with more than the body that was sent.
   claim if result is :delivery(delivery) {
     not network.is_robot(line.agent else "")
       and line.listener == delivery.listener
       and delivery.span.end - delivery.span.start == line.bytes - line.header_bytes
+  }
+
+  // A line is credited with what it delivered, and with nothing else.
+  claim every delivery: Delivery {
+    (result == :delivery(delivery)) == line.delivers(delivery, network)
+  }
+
+  // If an edition went to a person and can't be credited, that's never passed over in silence.
+  claim if line.sent_file_to_person(network) and line.edition(network) is not none {
+    if line.has_token() { result is :delivery(_) | :unreadable(_) } else { result is :no_token }
   }
 
   body_bytes = line.bytes - line.header_bytes

@@ -17,18 +17,25 @@ test "a response delivers its body, from its offset or from the start of the fil
   expect read_changed("206", "200") == delivery(0, 30)
   expect read_changed(`"bytes":30`, `"bytes":30,"header_bytes":25,"pop":"x"`) == delivery(20, 25)
   expect read_changed("09:30:00Z", "10:00:00+01:00") == delivery(20, 50)
+  expect read_changed("09:30:00", "09:59:59.999999") == delivery(20, 50)
+  expect read_changed(`"agent":"Player/1",`, "") == delivery(20, 50)
 }
 
 test "robots, covers, errors and responses with no body are excluded" {
   expect read_changed("Player", "ExampleBot") == :excluded
   expect read_changed("/bees.mp3", "/bees.jpg?w=600") == :excluded
-  expect read_changed("GET", "HEAD") == :excluded
-  expect read_changed("206", each("302", "304", "404", "416", "500")) == :excluded
+  expect read_changed("GET", each("HEAD", "POST", "OPTIONS", "get")) == :excluded
   expect read_changed(`"bytes":30`, `"bytes":30,"header_bytes":30`) == :excluded
 }
 
+test "no status but 200 and 206 delivers anything" {
+  for status in 0..1000 {
+    expect (read_changed("206", "{status}") == :excluded) == (status != 200 and status != 206)
+  }
+}
+
 test "requests with no token aren't taken for one listener's" {
-  expect read_changed(`"ann"`, each(`""`, `"-"`, "null")) == :no_token
+  expect read_changed(`"ann"`, each(`""`, `"  "`, `"\t"`, `"\u00a0"`, `"-"`, "null")) == :no_token
 }
 
 test "a path that the rules don't know is named" {
