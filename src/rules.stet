@@ -1,6 +1,6 @@
 // The network's rules file: its threshold, its counting window, its robots and its editions.
 import json { Json }
-import ./spans { Span }
+import ./spans { Span, covered }
 
 pub type Positive = Int where it >= 1
 type Percent = Int where 1 <= it <= 100
@@ -40,7 +40,57 @@ pub RepeatedPath is Shown {
   fn text(self) -> LogLine { "two editions have the path {@path}" }
 }
 
+// Whether `needed` is the fewest bytes that meet the threshold, in audio of this size and length.
+spec fn Threshold.comes_to(self, needed: Int, audio_bytes: Int, length: Int) -> Bool {
+  match self {
+    :seconds(seconds) if seconds >= length => needed == audio_bytes
+    :seconds(seconds) => (needed - 1) * length < audio_bytes * seconds <= needed * length
+    :percent(percent) => (needed - 1) * 100 < audio_bytes * percent <= needed * 100
+  }
+}
+
+spec fn Edition.follows(self, entry: EditionEntry, threshold: Threshold) -> Bool {
+  @episode == entry.episode
+    and @audio == entry.audio
+    and threshold.comes_to(@bytes_needed, covered(entry.audio), entry.seconds)
+    and @bytes_needed <= covered(entry.audio)
+}
+
+spec fn RulesFile.repeats_a_path(self) -> Bool {
+  any later in 0..@editions.size {
+    any earlier in 0..later { @editions[earlier].path == @editions[later].path }
+  }
+}
+
 pub fn parse(source: [u8]) -> Rules {
+  // Each edition has its own entry's episode and audio, and needs the threshold's share of that.
+  claim if succeeds and json.decode_strict<RulesFile>(source) returns written {
+    result.editions.size == written.editions.size and every at, entry in written.editions {
+      result.editions[at].follows(entry, written.threshold)
+    }
+  }
+
+  // A path leads to the edition that the file gives it to, and any other path leads to none.
+  claim if succeeds and json.decode_strict<RulesFile>(source) returns written {
+    every path: Text, at: Size {
+      (result.find_edition(path) == at) == (written.editions.get(at)?.path == path)
+    }
+  }
+
+  // The window and the robots are the file's.
+  claim if succeeds and json.decode_strict<RulesFile>(source) returns written {
+    result.window_hours == written.window_hours and every agent: Text {
+      result.is_robot(agent)
+        == any robot in written.robots { agent.lower_ascii().contains(robot.lower_ascii()) }
+    }
+  }
+
+  // A file that has the right form is refused only if it repeats a path.
+  claim if json.decode_strict<RulesFile>(source) fails _ { fails }
+  claim if json.decode_strict<RulesFile>(source) returns written {
+    fails == written.repeats_a_path()
+  }
+
   file = json.decode_strict<RulesFile>(source)
   var editions = List<Edition>(), edition_by_path = Map<Text, Size>()
   for entry in file.editions {
@@ -61,11 +111,7 @@ pub fn parse(source: [u8]) -> Rules {
 
 // Returns the fewest bytes that meet the threshold, in an edition that plays for `length` seconds.
 fn Threshold.bytes_needed(self, audio_bytes: Size, length: Positive) -> Int {
-  claim match self {
-    :seconds(seconds) if seconds >= length => result == audio_bytes
-    :seconds(seconds) => (result - 1) * length < audio_bytes * seconds <= result * length
-    :percent(percent) => (result - 1) * 100 < audio_bytes * percent <= result * 100
-  }
+  claim @comes_to(result, audio_bytes, length)
 
   // Nothing is never enough, and the whole episode always is.
   claim if audio_bytes > 0 { 0 < result <= audio_bytes }

@@ -12,6 +12,18 @@ test "a threshold is a share of the audio alone, rounded up" {
   expect Threshold.percent(1).bytes_needed(1, 1800) == 1
 }
 
+test "each edition needs a share of its own audio, by its own length" {
+  source = `{"threshold": {"seconds": 10}, "robots": [], "editions": [`
+    + `{"episode": "x", "path": "/x", "seconds": 100, "audio": [{"start": 500, "end": 1500}]},`
+    + `{"episode": "y", "path": "/y", "seconds": 20,`
+    + ` "audio": [{"start": 20, "end": 60}, {"start": 0, "end": 40}]}]}`
+  parsed = parse(source)
+  expect parsed.editions.map(edition => "{edition.episode} {edition.bytes_needed}")
+    == ["x 100", "y 30"]
+  expect parsed.find_edition("/y") == 1 and parsed.find_edition("/Y") is none
+  expect parsed.window_hours == 24
+}
+
 test "an episode that's shorter than the threshold is needed whole" {
   expect Threshold.seconds(60).bytes_needed(1000, 30) == 1000
 }
