@@ -48,6 +48,20 @@ pub fn open(store: Path, host: HostName) -> Archive {
 
 // Makes these versions the current ones. Other hours keep theirs, since hosts expire old logs.
 pub fn Archive.note_listed(edit self, listed: [Version]) {
+  // An hour that's listed keeps no earlier version, and any other is left alone.
+  claim every hour: Hour {
+    if listed.any(version => version.hour == hour) {
+      @current(hour) is some(version) and listed.has(version)
+    } else {
+      @current(hour) == (old self).current(hour)
+    }
+  }
+
+  claim @host == old @host and @folder == old @folder
+  claim if succeeds {
+    any io.save(_, saved, _) returned _ { json.spells(saved, @index) }
+  }
+
   for version in listed { @index.current[version.hour] = version.sha256 }
   io.make_folders(@folder)
   io.save("{@folder}/index.json", json.encode(@index))
@@ -76,6 +90,15 @@ pub fn Archive.is_intact(self, version: Version) -> Bool {
 
 // Opens the current version of the hour's log, or fails with an Absence.
 pub fn Archive.open_log(self, hour: Hour) -> io.File {
+  // The file that it opens is the current version's, and has just passed its checksum.
+  claim if succeeds {
+    @current(hour) is some(version)
+      and last Archive.is_intact(self, version) returned true
+      and result.name == @path_of(version).display()
+  }
+
+  claim fails Absence.not_listed == (@current(hour) is none)
+
   version = @current(hour) else fail Absence.not_listed
   if not @has_copy(version) { fail Absence.not_fetched }
   if not @is_intact(version) { fail Absence.damaged }
@@ -84,6 +107,14 @@ pub fn Archive.open_log(self, hour: Hour) -> io.File {
 
 // Removes each replaced version whose replacement has arrived.
 pub fn Archive.remove_replaced(self) {
+  claim before io.remove(removed, _) {
+    last version_named returned some(version)
+      and removed == @path_of(version)
+      and @current(version.hour) is some(current)
+      and current != version
+      and last Archive.has_copy(self, current) returned true
+  }
+
   for name in io.list_names(@folder) {
     version = version_named(name) else continue
     current = @current(version.hour) else continue
