@@ -1,5 +1,7 @@
 // Counts each day's downloads from the logs in the store. No count is ever saved, so nothing is
 // left of a log once it's replaced.
+part proofs/days
+
 import io
 import time
 import ./archives { Absence, Archive, HostName }
@@ -24,38 +26,163 @@ pub data Day {
 
 pub fn Day.is_complete(self) -> Bool { @gaps.is_empty() }
 
+// Whether a log of an hour in `from..until` couldn't be opened, or had a line that couldn't be
+// read.
+spec fn met_flaw(from: Int, until: Int) -> Bool {
+  (any Archive.open_log(_, hour) failed _ { from <= hour.number() < until })
+    or (any requests.read_line(_, hour, _) returned :unreadable(_) {
+      from <= hour.number() < until
+    })
+}
+
+spec fn was_opened(archive: Archive, number: Int) -> Bool {
+  any Archive.open_log(asked, hour) returned _ {
+    identical(asked, archive) and hour.number() == number
+  }
+}
+
 // A download belongs to the day on which it reached the threshold.
 pub fn count(sources: [Archive], network: Rules, first: time.Date, last: time.Date) -> List<Day> {
-  var days = List<Day>(), window = Window(network.editions), window_gaps = List<Gap>()
-  for date in start_of_window(first, network).through(last) {
-    var day = Day { date }
-    for of_day in 0..24 {
-      hour = Hour { date, of_day }
-      for archive in sources {
-        flaw = read_log(archive, hour, network, edit window, edit day) else continue
-        add_gap(edit window_gaps, Gap { host: archive.host, first: hour, last: hour, flaw })
-      }
+  spec length = network.window_hours
 
-      ends_window = hour.place_in_window(network.window_hours) == network.window_hours - 1
-      if ends_window or of_day == 23 {
-        for download in window.count_new() { day.downloads.increment(download.episode) }
-        for gap in window_gaps { add_gap(edit day.gaps, gap) }
-      }
+  // Each day that's asked for is there, in order.
+  claim if succeeds { result.map(day => day.date) == first.through(last) }
 
-      if ends_window {
-        window = Window(network.editions)
-        window_gaps.clear()
+  // A day is marked exactly when a log was lacking, from the start of its first window to its end.
+  claim if succeeds {
+    every day in result {
+      day.is_complete()
+        == not met_flaw(window_start(midnight(day.date), length), midnight(day.date) + 24)
+    }
+  }
+
+  // So a complete day has had every host's log for every one of those hours.
+  claim if succeeds {
+    every day in result, archive in sources, hour: Hour {
+      if day.is_complete()
+          and window_start(midnight(day.date), length) <= hour.number() < midnight(day.date) + 24 {
+        was_opened(archive, hour.number())
       }
     }
+  }
 
+  var days = List<Day>(), window = Window(network.editions), window_gaps = List<Gap>()
+  start = start_of_window(first, network)
+  for at, date in start.through(last) {
+    spec now = midnight(start) + 24 * at
+
+    invariant has_only_read(midnight(start), now)
+    invariant is_accounted_for(sources, midnight(start), now)
+    invariant window_gaps.is_empty() == not met_flaw(window_start(now, length), now)
+    invariant days.size == max(0, now - midnight(first)) / 24
+    invariant every i, day in days { midnight(day.date) == midnight(first) + 24 * i }
+    invariant every day in days { midnight(first) <= midnight(day.date) <= now - 24 }
+    invariant every day in days {
+      day.is_complete()
+        == not met_flaw(window_start(midnight(day.date), length), midnight(day.date) + 24)
+    }
+
+    day = count_day(sources, date, network, edit window, edit window_gaps)
     if date >= first { days.push(day) }
+  }
+
+  prove every day in days {
+    window_start(midnight(day.date), length) >= window_start(midnight(first), length)
   }
 
   days
 }
 
+// `window` and `window_gaps` are those of the window that's under way at each midnight.
+fn count_day(
+  sources: [Archive],
+  date: time.Date,
+  network: Rules,
+  edit window: Window,
+  edit window_gaps: List<Gap>,
+) -> Day {
+  from network
+  spec length = network.window_hours
+  spec begin = midnight(date)
+  spec end = begin + 24
+  claim has_only_read(begin, end)
+  claim if succeeds {
+    result.date == date and is_accounted_for(sources, begin, end)
+  }
+
+  claim if succeeds {
+    result.is_complete() == ((old window_gaps).is_empty() and not met_flaw(begin, end))
+  }
+
+  claim if succeeds {
+    window_gaps.is_empty()
+      == (not met_flaw(window_start(end, length), end)
+        and (window_start(end, length) > begin or (old window_gaps).is_empty()))
+  }
+
+  var day = Day { date }
+  for of_day in 0..24 {
+    spec now = begin + of_day
+    spec began = window_start(now, length)
+    spec settled = if of_day == 24 { end } else { began }
+
+    invariant day.date == date
+      and has_only_read(begin, now)
+      and is_accounted_for(sources, begin, now)
+    invariant window_gaps.is_empty()
+      == (not met_flaw(began, now) and (began > begin or (old window_gaps).is_empty()))
+    invariant day.gaps.is_empty()
+      == (settled <= begin or ((old window_gaps).is_empty() and not met_flaw(begin, settled)))
+
+    hour = Hour { date, of_day }
+    read_hour(sources, hour, network, edit window, edit window_gaps, edit day)
+
+    ends_window = hour.place_in_window(network.window_hours) == network.window_hours - 1
+    if ends_window or of_day == 23 {
+      for download in window.count_new() { day.downloads.increment(download.episode) }
+      for gap in window_gaps { add_gap(edit day.gaps, gap) }
+    }
+
+    if ends_window {
+      window = Window(network.editions)
+      window_gaps.clear()
+    }
+  }
+
+  day
+}
+
+fn read_hour(
+  sources: [Archive],
+  hour: Hour,
+  network: Rules,
+  edit window: Window,
+  edit gaps: List<Gap>,
+  edit day: Day,
+) {
+  spec now = hour.number()
+  claim has_only_read(now, now + 1)
+  claim if succeeds { is_accounted_for(sources, now, now + 1) }
+  claim if succeeds {
+    gaps.is_empty() == ((old gaps).is_empty() and not met_flaw(now, now + 1))
+  }
+
+  claim day.has_same_figures(old day)
+
+  for at, archive in sources {
+    invariant has_only_read(now, now + 1) and is_accounted_for(sources[..at], now, now + 1)
+    invariant gaps.is_empty() == ((old gaps).is_empty() and not met_flaw(now, now + 1))
+    invariant day.has_same_figures(old day)
+
+    flaw = read_log(archive, hour, network, edit window, edit day) else continue
+    add_gap(edit gaps, Gap { host: archive.host, first: hour, last: hour, flaw })
+  }
+}
+
 // Joins the gap to its host's latest one, if it follows on from that.
 fn add_gap(edit gaps: List<Gap>, gap: Gap) {
+  claim not gaps.is_empty()
+
   if edit gaps.last_where(earlier => earlier.host == gap.host) is some(latest) {
     if latest.flaw == gap.flaw and latest.last.end() == gap.first.start() {
       latest.last = gap.last
@@ -89,6 +216,12 @@ fn read_log(
   edit window: Window,
   edit day: Day,
 ) -> Flaw? {
+  spec now = hour.number()
+  claim has_only_read(now, now + 1)
+  claim if succeeds { (result is not none) == met_flaw(now, now + 1) }
+  claim if succeeds and result is none { was_opened(archive, now) }
+  claim day.has_same_figures(old day)
+
   log = archive.open_log(hour) catch Absence(absence) { return :absent(absence) }
   var line_number = 0, bad_lines: BadLines? = none
   log.each_line(line => {

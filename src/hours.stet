@@ -42,11 +42,27 @@ const first_monday = 4
 
 // The first hour of the counting window that `hour` is in.
 pub spec fn window_start(hour: Int, window_hours: Int) -> Int {
+  opaque
+
   require window_hours > 0
   claim result <= hour < result + window_hours
 
   monday = midnight(time.Date { year: 1970, month: 1, day: 5 })
   monday + (hour - monday).floor_div(window_hours) * window_hours
+}
+
+// Windows don't overlap.
+pub proof fn windows_are_apart(earlier: Int, later: Int, window_hours: Int) {
+  require window_hours > 0, earlier <= later
+
+  about window_start(earlier, window_hours), window_start(later, window_hours)
+
+  spec start = window_start(earlier, window_hours)
+  claim if later < start + window_hours {
+    window_start(later, window_hours) == start
+  } else {
+    window_start(later, window_hours) >= start + window_hours
+  }
 }
 
 // Returns how many hours of its counting window come before this one.
