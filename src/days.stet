@@ -66,6 +66,20 @@ pub fn count(sources: [Archive], network: Rules, first: time.Date, last: time.Da
     }
   }
 
+  // It reads nothing but the logs that `sources` has as current, and judges them by these rules.
+  claim never uses files except [Archive.open_log, io.File.each_line]
+  claim before Archive.open_log(asked, _) {
+    any archive in sources { identical(asked, archive) }
+  }
+
+  claim before io.File.each_line(log, _, _) {
+    any Archive.open_log(_, _) returned opened { opened.name == log.name }
+  }
+
+  claim before requests.read_line(_, hour, used) {
+    last Archive.open_log(_, hour) returned _ and identical(used, network)
+  }
+
   var days = List<Day>(), window = Window(network.editions), window_gaps = List<Gap>()
   start = start_of_window(first, network)
   for at, date in start.through(last) {
@@ -222,9 +236,19 @@ fn read_log(
   claim if succeeds and result is none { was_opened(archive, now) }
   claim day.has_same_figures(old day)
 
+  // A log that opens is read to its end.
+  claim if succeeds {
+    after Archive.open_log(_, _) returned opened {
+      any io.File.each_line(file, _, _) returned _ { file.name == opened.name }
+    }
+  }
+
   log = archive.open_log(hour) catch Absence(absence) { return :absent(absence) }
   var line_number = 0, bad_lines: BadLines? = none
   log.each_line(line => {
+    claim before requests.read_line(text, _, _) { text == line }
+    claim line.trim().is_empty() == requests.read_line never called
+
     line_number += 1
     if line.trim().is_empty() { return }
     match requests.read_line(line, hour, network) {

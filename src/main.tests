@@ -220,6 +220,44 @@ test "a replaced log stops counting even if its replacement can't be fetched" {
   })
 }
 
+test "a log that's replaced and then put back counts again" {
+  with_hosts(() => {
+    publish_quiet_day()
+    for end in [100, 59, 100] {
+      publish_bees("a", "2027-02-01T01", "ann", 0, end)
+      expect sync_and_report().stdout.contains("bees: 1") == (end == 100)
+    }
+  })
+}
+
+test "a damaged copy counts for nothing, and marks its day" {
+  with_hosts(() => {
+    hour = "2027-02-01T01"
+    publish_quiet_day()
+    publish_bees("b", hour, "ann", 0, 100)
+    expect sync_and_report().stdout.starts_with("2027-02-01  1 download\n")
+
+    whole = line(hour, "ann", "/bees.mp3", 0, 100)
+    write_file(stored_path("b", hour, whole), each("", whole.replace("ann", "bob")))
+    stdout = """
+      2027-02-01  0 downloads  INCOMPLETE
+        ! host b, 2027-02-01T01: the local copy is damaged, so run sync --recheck
+
+      """
+    expect run_command(report_command) == CommandResult { exit_code: 1, stdout }
+  })
+}
+
+test "a damaged index stops a report and a sync, and isn't overwritten" {
+  with_hosts(() => {
+    expect run_command(sync_command).exit_code == 0
+    write_file("store/b/index.json", "[")
+    ran = run_command(each(report_command, sync_command))
+    expect ran.exit_code == 3 and ran.stderr.contains("b/index.json can't be read")
+    expect ran.stdout.is_empty() and read_file("store/b/index.json") == "["
+  })
+}
+
 test "requests that can't be attributed or read are remarked on" {
   with_hosts(() => {
     hour = "2027-02-01T01"
