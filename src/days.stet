@@ -6,6 +6,7 @@ import io
 import time
 import ./archives { Absence, Archive, HostName }
 import ./hours { Hour, midnight, window_start }
+import ./ledger { Credit, Entry, Ledger, Stretch }
 import ./requests
 import ./rules { Rules }
 import ./windows { Window }

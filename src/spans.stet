@@ -3,6 +3,8 @@
 // The bytes from `start` up to, but not including, `end`.
 pub data Span { start: Size, end: Size } where start < end, "must end after it starts"
 
+pub const largest_file = 1 << 56  // No Size is larger.
+
 pub spec fn covers(spans: [Span], byte: Int) -> Bool {
   any span in spans { span.start <= byte < span.end }
 }
@@ -61,6 +63,19 @@ proof fn counts_run(spans: [Span], from: Int, to: Int) {
   claim covered_below(spans, to) == covered_below(spans, from) + to - from
 
   if from < to { counts_run(spans, from, to - 1) }
+}
+
+pub proof fn counts_each_byte(spans: [Span], limit: Int) {
+  require limit >= largest_file
+  claim covered(spans) == range_list(0, limit).count(byte => covers(spans, byte))
+
+  prove every below in 0..=limit {
+    covered_below(spans, below) == range_list(0, below).count(byte => covers(spans, byte))
+  }
+
+  prove furthest_end(spans) <= largest_file
+
+  skips_gap(spans, furthest_end(spans), limit)
 }
 
 // Returns the parts of this span that are inside one of `areas`.

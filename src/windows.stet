@@ -6,12 +6,12 @@ import ./spans { Span, covered, covers }
 pub data Download { listener: Text, episode: Text }
 
 // Editions lay their bytes out differently, so scraps are only pieced together within one.
-data Transfer { listener: Text, edition: Size }
+pub data Transfer { listener: Text, edition: Size }
 
 pub type Window {
-  editions: [Edition],
+  pub readonly editions: [Edition],
   audio_received: Map<Transfer, List<Span>> = Map(),
-  counted: Set<Download> = Set(),
+  pub readonly counted: Set<Download> = Set(),
 }
   claim every transfer, _ in @audio_received { transfer.edition < @editions.size }
 
@@ -23,12 +23,24 @@ pub fn Window.new(editions: [Edition]) -> Window {
   Window { editions }
 }
 
-spec fn Window.has_received(self, transfer: Transfer, byte: Int) -> Bool {
+pub spec fn Window.has_received(self, transfer: Transfer, byte: Int) -> Bool {
   @audio_received.get(transfer) is some(received) and covers(received, byte)
 }
 
+pub spec fn Window.bytes_received(self, transfer: Transfer) -> Int {
+  claim result
+      == range_list(0, spans.largest_file).count(byte => @has_received(transfer, byte)) by {
+    if @audio_received.get(transfer) is some(received) {
+      spans.counts_each_byte(received, spans.largest_file)
+    }
+  }
+
+  spans_received = @audio_received.get(transfer) else return 0
+  covered(spans_received)
+}
+
 // Whether enough different bytes of one edition of the episode have reached the listener.
-spec fn Window.is_earned(self, download: Download) -> Bool {
+pub spec fn Window.is_earned(self, download: Download) -> Bool {
   any transfer, received in @audio_received {
     transfer.listener == download.listener
       and @editions[transfer.edition].episode == download.episode
