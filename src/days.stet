@@ -6,10 +6,10 @@ import io
 import time
 import ./archives { Absence, Archive, HostName }
 import ./hours { Hour, midnight, window_start }
-import ./ledger { Credit, Entry, Ledger, Stretch }
+import ./ledger as ledgers { Credit, Entry, Ledger, Stretch }
 import ./requests
 import ./rules { Rules }
-import ./windows { Window }
+import ./windows { Download, Window }
 
 pub data BadLines { count: Int, first_number: Int, first_reason: Text }
 pub type Flaw = absent(Absence) | unreadable(BadLines)
@@ -27,6 +27,13 @@ pub data Day {
 
 pub fn Day.is_complete(self) -> Bool { @gaps.is_empty() }
 
+// What's carried from one hour to the next: the window that's under way, and the gaps in it.
+data Tally {
+  window: Window,
+  gaps: List<Gap> = [],
+  ledger: ProofOnly<Ledger> = proof_only(Ledger {}),
+}
+
 // Whether a log of an hour in `from..until` couldn't be opened, or had a line that couldn't be
 // read.
 spec fn met_flaw(from: Int, until: Int) -> Bool {
@@ -39,6 +46,36 @@ spec fn met_flaw(from: Int, until: Int) -> Bool {
 spec fn was_opened(archive: Archive, number: Int) -> Bool {
   any Archive.open_log(asked, hour) returned _ {
     identical(asked, archive) and hour.number() == number
+  }
+}
+
+spec fn was_absent(archive: Archive, number: Int) -> Bool {
+  any Archive.open_log(asked, hour) failed _ {
+    identical(asked, archive) and hour.number() == number
+  }
+}
+
+spec fn was_read(entry: Entry) -> Bool {
+  any requests.read_line(_, hour, _) returned :delivery(delivery) {
+    hour == entry.hour and delivery == entry.delivery
+  }
+}
+
+// Whether the ledger has just the deliveries that were read, and the days' figures follow from
+// them.
+spec fn explains(ledger: Ledger, days: [Day], network: Rules) -> Bool {
+  (every entry: Entry { ledger.entries.has(entry) == was_read(entry) })
+    and ledger.has_no_repeats()
+    and every day in days {
+      (every credit: Credit {
+        if credit.date == day.date { ledger.credits.has(credit) == ledger.is_due(credit, network) }
+      }) and day.has_figures_of(ledger)
+    }
+}
+
+spec fn Day.has_figures_of(self, ledger: Ledger) -> Bool {
+  every episode: Text {
+    (@downloads.get(episode) else 0) == ledger.figure(@date, episode)
   }
 }
 
@@ -57,14 +94,21 @@ pub fn count(sources: [Archive], network: Rules, first: time.Date, last: time.Da
     }
   }
 
-  // So a complete day has had every host's log for every one of those hours.
+  // Every host's log is read for every one of those hours, unless it's absent and the day is
+  // marked.
   claim if succeeds {
     every day in result, archive in sources, hour: Hour {
-      if day.is_complete()
-          and window_start(midnight(day.date), length) <= hour.number() < midnight(day.date) + 24 {
+      if window_start(midnight(day.date), length) <= hour.number() < midnight(day.date) + 24 {
         was_opened(archive, hour.number())
+          or (was_absent(archive, hour.number()) and not day.is_complete())
       }
     }
+  }
+
+  // A day's figure for an episode is the number of downloads that the logs' lines earned on that
+  // day, and no listener has two of one episode in a window of the clock.
+  claim if succeeds {
+    any ledger: Ledger { explains(ledger, result, network) }
   }
 
   // It reads nothing but the logs that `sources` has as current, and judges them by these rules.
@@ -81,23 +125,26 @@ pub fn count(sources: [Archive], network: Rules, first: time.Date, last: time.Da
     last Archive.open_log(_, hour) returned _ and identical(used, network)
   }
 
-  var days = List<Day>(), window = Window(network.editions), window_gaps = List<Gap>()
+  var days = List<Day>(), tally = Tally { window: Window(network.editions) }
   start = start_of_window(first, network)
+  proof ledgers.begins_in_step(tally.window, midnight(start), network)
   for at, date in start.through(last) {
     spec now = midnight(start) + 24 * at
 
     invariant has_only_read(midnight(start), now)
     invariant is_accounted_for(sources, midnight(start), now)
-    invariant window_gaps.is_empty() == not met_flaw(window_start(now, length), now)
+    invariant tally.gaps.is_empty() == not met_flaw(window_start(now, length), now)
+    invariant tally.is_at_midnight(now, network) and grew_by_reads(Ledger {}, tally.ledger)
     invariant days.size == max(0, now - midnight(first)) / 24
     invariant every i, day in days { midnight(day.date) == midnight(first) + 24 * i }
     invariant every day in days { midnight(first) <= midnight(day.date) <= now - 24 }
+    invariant every day in days { day.has_figures_of(tally.ledger) }
     invariant every day in days {
       day.is_complete()
         == not met_flaw(window_start(midnight(day.date), length), midnight(day.date) + 24)
     }
 
-    day = count_day(sources, date, network, edit window, edit window_gaps)
+    day = count_day(sources, date, network, edit tally)
     if date >= first { days.push(day) }
   }
 
@@ -105,93 +152,92 @@ pub fn count(sources: [Archive], network: Rules, first: time.Date, last: time.Da
     window_start(midnight(day.date), length) >= window_start(midnight(first), length)
   }
 
+  spec end = midnight(start) + 24 * start.through(last).size
+  proof ledgers.settles_each_day(tally.ledger, end, network)
+  prove explains(tally.ledger, days, network)
   days
 }
 
-// `window` and `window_gaps` are those of the window that's under way at each midnight.
-fn count_day(
-  sources: [Archive],
-  date: time.Date,
-  network: Rules,
-  edit window: Window,
-  edit window_gaps: List<Gap>,
-) -> Day {
+fn count_day(sources: [Archive], date: time.Date, network: Rules, edit tally: Tally) -> Day {
   from network
-  spec length = network.window_hours
   spec begin = midnight(date)
   spec end = begin + 24
+  spec began_whole = (old tally).gaps.is_empty()
+  proved require tally.is_at_midnight(begin, network)
   claim has_only_read(begin, end)
   claim if succeeds {
-    result.date == date and is_accounted_for(sources, begin, end)
+    result.date == date
+      and is_accounted_for(sources, begin, end)
+      and result.is_complete() == (began_whole and not met_flaw(begin, end))
+      and tally.has_gaps_of(begin, end, began_whole, network)
   }
 
   claim if succeeds {
-    result.is_complete() == ((old window_gaps).is_empty() and not met_flaw(begin, end))
-  }
-
-  claim if succeeds {
-    window_gaps.is_empty()
-      == (not met_flaw(window_start(end, length), end)
-        and (window_start(end, length) > begin or (old window_gaps).is_empty()))
+    tally.is_at_midnight(end, network)
+      and grew_by_reads((old tally).ledger, tally.ledger)
+      and tally.ledger.only_adds_to(date, (old tally).ledger)
+      and result.has_figures_of(tally.ledger)
   }
 
   var day = Day { date }
   for of_day in 0..24 {
     spec now = begin + of_day
-    spec began = window_start(now, length)
-    spec settled = if of_day == 24 { end } else { began }
+
+    // The day has taken over the downloads and the gaps of the hours before this one.
+    spec settled = if of_day == 24 {
+      end
+    } else {
+      max(begin, window_start(now, network.window_hours))
+    }
 
     invariant day.date == date
       and has_only_read(begin, now)
       and is_accounted_for(sources, begin, now)
-    invariant window_gaps.is_empty()
-      == (not met_flaw(began, now) and (began > begin or (old window_gaps).is_empty()))
+    invariant tally.has_gaps_of(begin, now, began_whole, network)
     invariant day.gaps.is_empty()
-      == (settled <= begin or ((old window_gaps).is_empty() and not met_flaw(begin, settled)))
+      == (settled == begin or (began_whole and not met_flaw(begin, settled)))
+    invariant grew_by_reads((old tally).ledger, tally.ledger)
+    invariant tally.ledger.is_in_step(tally.window, now, settled, network)
+    invariant day.has_figures_of(tally.ledger)
+      and tally.ledger.only_adds_to(date, (old tally).ledger)
 
     hour = Hour { date, of_day }
-    read_hour(sources, hour, network, edit window, edit window_gaps, edit day)
+    spec had = tally.ledger
+    read_hour(sources, hour, network, edit tally, edit day)
+    proof ledgers.past_stands(had, tally.ledger, settled, network)
 
     ends_window = hour.place_in_window(network.window_hours) == network.window_hours - 1
     if ends_window or of_day == 23 {
-      for download in window.count_new() { day.downloads.increment(download.episode) }
-      for gap in window_gaps { add_gap(edit day.gaps, gap) }
+      spec began = window_start(now, network.window_hours)
+      spec so_far = Stretch { window: began, until: now + 1 }
+      proof ledgers.window_earns(tally.window, tally.ledger.entries, so_far, network)
+      proof ledgers.time_only_adds(tally.ledger.entries, began, settled, now + 1, network)
+      new = tally.window.count_new()
+      proof ledgers.settles(tally.ledger, new, date, settled, now + 1, network)
+      tally.ledger = proof_only(tally.ledger.with_credits(date, began, new))
+      add_downloads(edit day.downloads, new)
+      for gap in tally.gaps { add_gap(edit day.gaps, gap) }
     }
 
     if ends_window {
-      window = Window(network.editions)
-      window_gaps.clear()
+      tally.window = Window(network.editions)
+      tally.gaps.clear()
+      spec next = Stretch { window: now + 1, until: now + 1 }
+      proof ledgers.starts_empty(tally.ledger.entries, next, network)
     }
   }
 
   day
 }
 
-fn read_hour(
-  sources: [Archive],
-  hour: Hour,
-  network: Rules,
-  edit window: Window,
-  edit gaps: List<Gap>,
-  edit day: Day,
-) {
-  spec now = hour.number()
-  claim has_only_read(now, now + 1)
-  claim if succeeds { is_accounted_for(sources, now, now + 1) }
-  claim if succeeds {
-    gaps.is_empty() == ((old gaps).is_empty() and not met_flaw(now, now + 1))
+fn add_downloads(edit by_episode: Map<Text, Int>, new: Set<Download>) {
+  claim every episode: Text {
+    (by_episode.get(episode) else 0)
+      == ((old by_episode).get(episode) else 0)
+        + new.items().count(item => item.key.episode == episode)
   }
 
-  claim day.has_same_figures(old day)
-
-  for at, archive in sources {
-    invariant has_only_read(now, now + 1) and is_accounted_for(sources[..at], now, now + 1)
-    invariant gaps.is_empty() == ((old gaps).is_empty() and not met_flaw(now, now + 1))
-    invariant day.has_same_figures(old day)
-
-    flaw = read_log(archive, hour, network, edit window, edit day) else continue
-    add_gap(edit gaps, Gap { host: archive.host, first: hour, last: hour, flaw })
-  }
+  for download in new { by_episode.get_or_insert(download.episode, 0) += 1 }
 }
 
 // Joins the gap to its host's latest one, if it follows on from that.
@@ -223,19 +269,41 @@ fn start_of_window(date: time.Date, network: Rules) -> time.Date {
   date.plus_days(-hours_before.ceil_div(24)) else earliest_date
 }
 
-// Records the log's deliveries in `window`, and what couldn't be attributed in `day`.
+fn read_hour(sources: [Archive], hour: Hour, network: Rules, edit tally: Tally, edit day: Day) {
+  spec now = hour.number()
+  spec began_whole = (old tally).gaps.is_empty()
+  claim has_only_read(now, now + 1) and day.has_same_figures(old day)
+  claim if succeeds {
+    is_accounted_for(sources, now, now + 1)
+      and tally.gaps.is_empty() == (began_whole and not met_flaw(now, now + 1))
+      and tally.has_taken_in(now, old tally, network)
+  }
+
+  for at, archive in sources {
+    invariant has_only_read(now, now + 1) and day.has_same_figures(old day)
+    invariant is_accounted_for(sources[..at], now, now + 1)
+    invariant tally.gaps.is_empty() == (began_whole and not met_flaw(now, now + 1))
+    invariant tally.has_taken_in(now, old tally, network)
+
+    flaw = read_log(archive, hour, network, edit tally, edit day) else continue
+    add_gap(edit tally.gaps, Gap { host: archive.host, first: hour, last: hour, flaw })
+  }
+}
+
+// Records the log's deliveries in `tally`, and what couldn't be attributed in `day`.
 fn read_log(
   archive: Archive,
   hour: Hour,
   network: Rules,
-  edit window: Window,
+  edit tally: Tally,
   edit day: Day,
 ) -> Flaw? {
   spec now = hour.number()
-  claim has_only_read(now, now + 1)
+  claim has_only_read(now, now + 1) and day.has_same_figures(old day)
+  claim if succeeds { was_opened(archive, now) or was_absent(archive, now) }
   claim if succeeds { (result is not none) == met_flaw(now, now + 1) }
-  claim if succeeds and result is none { was_opened(archive, now) }
-  claim day.has_same_figures(old day)
+  claim if succeeds { tally.has_taken_in(now, old tally, network) }
+  claim tally.gaps == (old tally).gaps
 
   // A log that opens is read to its end.
   claim if succeeds {
@@ -252,18 +320,34 @@ fn read_log(
 
     line_number += 1
     if line.trim().is_empty() { return }
-    match requests.read_line(line, hour, network) {
-      :delivery(delivery) => window.record(delivery)
-      :excluded => {}
-      :no_token => day.requests_with_no_token += 1
-      :unknown_path(path) => day.unknown_paths.increment(path)
-      :unreadable(reason) => if edit bad_lines is some(bad) {
-        bad.count += 1
-      } else {
-        bad_lines = BadLines { count: 1, first_number: line_number, first_reason: reason }
-      }
+    reason = record_line(line, hour, network, edit tally, edit day) else return
+    if edit bad_lines is some(bad) {
+      bad.count += 1
+    } else {
+      bad_lines = BadLines { count: 1, first_number: line_number, first_reason: reason }
     }
   })
 
   :unreadable(try bad_lines)
+}
+
+// Returns why the line can't be read, if it can't.
+fn record_line(line: [u8], hour: Hour, network: Rules, edit tally: Tally, edit day: Day) -> Text? {
+  claim every requests.read_line(_, asked, _) returned _ { asked == hour }
+  claim (result is not none) == requests.read_line returned :unreadable(_)
+  claim day.has_same_figures(old day) and tally.gaps == (old tally).gaps
+  claim tally.has_taken_in(hour.number(), old tally, network)
+
+  match requests.read_line(line, hour, network) {
+    :delivery(delivery) => {
+      tally.window.record(delivery)
+      ledgers.enter(edit tally.ledger, hour, delivery)
+    }
+    :excluded => {}
+    :no_token => day.requests_with_no_token += 1
+    :unknown_path(path) => day.unknown_paths.increment(path)
+    :unreadable(reason) => return reason
+  }
+
+  none
 }

@@ -18,6 +18,10 @@ pub spec data Credit { date: time.Date, window: Int, download: Download }
 // What the logs delivered, and who is behind each day's figures.
 pub spec data Ledger { entries: List<Entry> = [], credits: List<Credit> = [] }
 
+pub fn enter(edit ledger: ProofOnly<Ledger>, hour: Hour, delivery: Delivery) {
+  ledger = proof_only(Ledger { ..ledger, entries: ledger.entries + [Entry { hour, delivery }] })
+}
+
 // The part of a counting window that comes before the hour `until`.
 pub spec data Stretch { window: Int, until: Int }
 
@@ -59,13 +63,9 @@ pub spec fn is_earned(
 ) -> Bool {
   opaque
   any at, edition in network.editions {
+    transfer = Transfer { listener: download.listener, edition: at }
     edition.episode == download.episode
-      and audio_sent(
-        entries,
-        Transfer { listener: download.listener, edition: at },
-        stretch,
-        network,
-      ) >= edition.bytes_needed
+      and audio_sent(entries, transfer, stretch, network) >= edition.bytes_needed
   }
 }
 

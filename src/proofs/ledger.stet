@@ -252,3 +252,51 @@ pub proof fn starts_empty(entries: [Entry], stretch: Stretch, network: Rules) {
     nothing_earns_nothing(entries, stretch, download, network)
   }
 }
+
+// What's true as the hour `now` begins, if downloads were last credited at the hour `settled`.
+pub spec fn Ledger.is_in_step(
+  self,
+  window: Window,
+  now: Int,
+  settled: Int,
+  network: Rules,
+) -> Bool {
+  began = window_start(now, network.window_hours)
+  (every entry in @entries { entry.hour.number() < now })
+    and @is_settled(settled, network)
+    and has_audio_of(window, @entries, Stretch { window: began, until: now }, network)
+    and has_counts_of(window, @entries, Stretch { window: began, until: settled }, network)
+}
+
+pub spec fn Ledger.only_adds_to(self, date: time.Date, had: Ledger) -> Bool {
+  (every credit in @credits { midnight(credit.date) <= midnight(date) })
+    and every other: time.Date, episode: Text {
+      other == date or @figure(other, episode) == had.figure(other, episode)
+    }
+}
+
+pub proof fn begins_in_step(window: Window, now: Int, network: Rules) {
+  require window.editions == network.editions, window.counted.is_empty()
+  require every transfer: Transfer, byte: Int { not window.has_received(transfer, byte) }
+  claim Ledger {}.is_in_step(window, now, now, network)
+
+  prove every download: Download, stretch: Stretch {
+    not is_earned([], download, stretch, network)
+  } by {
+    nothing_earns_nothing([], stretch, download, network)
+  }
+
+  unfold Ledger {}.is_settled(now, network)
+}
+
+pub proof fn settles_each_day(ledger: Ledger, until: Int, network: Rules) {
+  require ledger.is_settled(until, network)
+  claim ledger.has_no_repeats()
+  claim every credit: Credit {
+    if midnight(credit.date) + 24 <= until {
+      ledger.credits.has(credit) == ledger.is_due(credit, network)
+    }
+  }
+
+  unfold ledger.is_settled(until, network)
+}
