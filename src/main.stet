@@ -76,6 +76,27 @@ fn count_stored(
 }
 
 fn run_report(store: Path, options: ReportOptions) -> u8 {
+  // It counts the days that were asked for, from both hosts' logs and by the rules that it read.
+  claim before days.count(sources, used, first, last) {
+    sources.map(archive => archive.host) == [HostName.a, :b]
+      and first == options.from
+      and last == (options.to else options.from)
+      and any rules.parse(_) returned parsed { identical(parsed, used) }
+  }
+
+  // It exits with 0 only if every one of them is complete.
+  claim if succeeds and result == 0 {
+    any days.count returned found {
+      every day in found { day.is_complete() }
+    }
+  }
+
+  claim days.count.calls.size <= 1
+
+  // It calls nobody, and saves nothing that a later report could count.
+  claim never uses network
+  claim never uses files except [files.read, io.lock]
+
   network = rules.parse(io.read(options.rules.path())) catch e {
     return io.report(exit_bad_setup, "podcount: can't use the rules: {e}")
   }
