@@ -32,6 +32,7 @@ test "robots and other files are known in either case" {
   expect network().is_robot("Mozilla/5.0 (compatible; EXAMPLEBOT/2.1)")
   expect not network().is_robot("Player/1.0") and not network().is_robot("")
   expect network().is_other_file("/art/Cover.JPG") and not network().is_other_file("/a.jpg.mp3")
+  expect parse(rules_json.replace(".jpg", ".JPG")).is_other_file("/art/cover.jpg")
 }
 
 test "a mistake in the rules is refused, with its place" {
