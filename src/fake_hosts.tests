@@ -6,7 +6,14 @@ import ./samples { checksum }
 const page_size = 10
 
 // The logs are keyed by host and hour.
-pub shared type FakeHosts { logs: Map<(Text, Text), Text> = Map() }
+pub shared type FakeHosts {
+  logs: Map<(Text, Text), Text> = Map(),
+  troubles: Map<Text, Trouble> = Map(),  // by hour
+  tokenless: Set<Text> = Set(),
+}
+
+// What goes wrong with the download of an hour's log, or with the page that follows that hour.
+pub type Trouble = stalls | is_refused | fails_once(status: Int) | ends_listing
 
 pub fn FakeHosts.new() -> FakeHosts { FakeHosts {} }
 
@@ -15,6 +22,23 @@ pub fn FakeHosts.publish(edit self, host: Str, hour: Str, contents: Str) {
 }
 
 pub fn FakeHosts.expire_all(edit self) { @logs.clear() }
+
+pub fn FakeHosts.set_trouble(edit self, hour: Str, trouble: Trouble) { @troubles[hour] = trouble }
+
+pub fn FakeHosts.need_no_token(edit self, host: Str) { @tokenless.add(host) }
+
+fn FakeHosts.download(edit self, host: Str, hour: Str) -> FakeResponse {
+  body = @logs.get((host, hour)) else return FakeResponse { status: 404 }
+  match @troubles.get(hour) {
+    some(:stalls) => FakeResponse { body, delay_ms: 3_600_000 }
+    some(:is_refused) => FakeResponse { status: 403 }
+    some(:fails_once(status)) => {
+      _ = @troubles.swap_remove(hour)
+      FakeResponse { status }
+    }
+    some(:ends_listing) | none => FakeResponse { body }
+  }
+}
 
 fn FakeHosts.page(self, host: Str, after: Str) -> Text {
   var entries = List<Text>()
@@ -34,16 +58,14 @@ fn FakeHosts.page(self, host: Str, after: Str) -> Text {
 pub FakeHosts is Peers {
   fn respond(edit self, request: PeerRequest) -> FakeResponse {
     // Each host is sent its own token, and never the other's.
-    expect request.header("authorization") == "Bearer token-{request.peer}"
+    token: Text? = if @tokenless.has(request.peer) { none } else { "Bearer token-{request.peer}" }
+    expect request.header("authorization") == token
 
+    after = request.query.get("after") else ""
     match request.route {
-      ["GET", "logs.json"] => {
-        FakeResponse { body: @page(request.peer, request.query.get("after") else "") }
-      }
-      ["GET", "logs", name]
-          if @logs.get((request.peer, name.trim_suffix(".jsonl"))) is some(body) => {
-        FakeResponse { body }
-      }
+      ["GET", "logs.json"] if @troubles.get(after) == :ends_listing => FakeResponse { status: 500 }
+      ["GET", "logs.json"] => FakeResponse { body: @page(request.peer, after) }
+      ["GET", "logs", name] => @download(request.peer, name.trim_suffix(".jsonl"))
       else => FakeResponse { status: 404 }
     }
   }

@@ -94,6 +94,7 @@ test "a listing that's malformed or never ends is refused" {
   with_hosts(() => {
     body: Text = each(
       `{"more":true,"logs":[` + entry + "]\}",
+      `{"logs":[` + entry + "," + entry.replace("T10", "T09") + "]\}",
       `{"more":true,"logs":[]}`,
       `{"logs":[{"hour":"2027-02-01T10","sha256":"../../x"}]}`,
       `{}`,
@@ -101,6 +102,25 @@ test "a listing that's malformed or never ends is refused" {
     set_peer_behavior("a", Behavior { path: "/logs.json", body })
     ran = run_command(sync_command)
     expect ran.exit_code == 1 and ran.stderr.contains("host a: can't list its logs")
+  })
+}
+
+test "a listing isn't used if a later page doesn't arrive" {
+  with_hosts(() => {
+    for hour in 10..23 { Peers.publish("a", "2027-02-01T{hour}", "log") }
+    Peers.set_trouble("2027-02-01T19", :ends_listing)
+    ran = run_command(sync_command)
+    expect ran.exit_code == 1 and ran.stderr.contains("host a: can't list its logs")
+    expect ran.stdout.starts_with("host a: 0 fetched") and read_file("store/a/index.json") is none
+  })
+}
+
+test "a download is tried again after a passing error" {
+  with_hosts(() => {
+    Peers.publish("a", "2027-02-01T10", "log")
+    Peers.set_trouble("2027-02-01T10", :fails_once(each(429, 500, 502, 503, 504)))
+    ran = run_command(sync_command)
+    expect ran.exit_code == 0 and ran.stdout.starts_with("host a: 1 fetched")
   })
 }
 
@@ -128,22 +148,43 @@ test "a host that stops answering is left for the next sync" {
   })
 }
 
-test "--recheck mends a damaged copy" {
+test "only timeouts in a row make sync give up on a host" {
   with_hosts(() => {
-    Peers.publish("a", "2027-02-01T10", "whole")
+    for hour in 10..19 { Peers.publish("a", "2027-02-01T{hour}", "log") }
+    for hour in [10, 11, 13, 14, 16, 17] { Peers.set_trouble("2027-02-01T{hour}", :stalls) }
+    Peers.set_trouble("2027-02-01T15", :is_refused)
+    ran = run_command(sync_command)
+    expect ran.exit_code == 1 and ran.stderr.count("can't fetch") == 7
+    expect ran.stdout.starts_with("host a: 2 fetched") and not ran.stderr.contains("stopped")
+  })
+}
+
+test "--recheck mends a damaged copy, and fetches no other" {
+  with_hosts(() => {
+    for hour in 10..12 { Peers.publish("a", "2027-02-01T{hour}", "whole") }
     expect run_command(sync_command).exit_code == 0
     write_file(stored_path("a", "2027-02-01T10", "whole"), "who")
-    expect run_command("{sync_command} --recheck").exit_code == 0
+    ran = run_command("{sync_command} --recheck")
+    expect ran.exit_code == 0 and ran.stdout.starts_with("host a: 1 fetched, 1 unchanged")
     expect read_file(stored_path("a", "2027-02-01T10", "whole")) == "whole"
   })
 }
 
 test "sync needs two different hosts" {
   with_hosts(() => {
-    unset = run_command("HOST_B_URL= {sync_command}")
-    expect unset.exit_code == 2 and unset.stderr.contains("HOST_B_URL isn't set")
-    same = run_command("HOST_B_URL={peer_address("a")} {sync_command}")
+    name = each("HOST_A_URL", "HOST_B_URL")
+    unset = run_command("{name}= {sync_command}")
+    expect unset.exit_code == 2 and unset.stderr.contains("{name} isn't set")
+    same = run_command("HOST_B_URL={peer_address("a")}{each("", "/")} {sync_command}")
     expect same.exit_code == 2 and same.stderr.contains("are the same")
+  })
+}
+
+test "one host may need a token when the other doesn't" {
+  with_hosts(() => {
+    host = each("a", "b")
+    Peers.need_no_token(host)
+    expect run_command("HOST_{host.upper_ascii()}_TOKEN= {sync_command}").exit_code == 0
   })
 }
 
