@@ -74,8 +74,6 @@ pub proof fn counts_each_byte(spans: [Span], limit: Int) {
   }
 
   prove furthest_end(spans) <= largest_file
-
-  skips_gap(spans, furthest_end(spans), limit)
 }
 
 // Returns the parts of this span that are inside one of `areas`.

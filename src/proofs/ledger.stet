@@ -59,22 +59,6 @@ proof fn stays_earned(
   claim if is_earned(fewer, download, shorter, network) {
     is_earned(more, download, longer, network)
   }
-
-  prove every transfer: Transfer {
-    audio_sent(fewer, transfer, shorter, network) <= audio_sent(more, transfer, longer, network)
-  }
-}
-
-proof fn nothing_earns_nothing(
-  entries: [Entry],
-  stretch: Stretch,
-  download: Download,
-  network: Rules,
-) {
-  require every entry in entries { not entry.is_in(stretch, network) }
-  claim not is_earned(entries, download, stretch, network)
-
-  prove every transfer: Transfer { audio_sent(entries, transfer, stretch, network) == 0 }
 }
 
 proof fn window_agrees(
@@ -118,9 +102,6 @@ pub proof fn past_stands(had: Ledger, has: Ledger, until: Int, network: Rules) {
       stays_earned(has.entries, stretch, had.entries, stretch, download, network)
     }
   }
-
-  unfold had.is_settled(until, network)
-  unfold has.is_settled(until, network)
 }
 
 pub spec fn Ledger.with_credits(self, date: time.Date, window: Int, new: Set<Download>) -> Ledger {
@@ -154,7 +135,6 @@ pub proof fn settles(
   claim credited.is_settled(until, network)
 
   entries = ledger.entries
-  unfold ledger.is_settled(from, network)
   prove every credit: Credit {
     was_due(entries, credit, until, network)
       == (was_due(entries, credit, from, network)
@@ -177,15 +157,9 @@ pub proof fn settles(
   }
 
   prove credited.has_no_repeats()
-  prove every credit: Credit {
-    credited.credits.has(credit)
-      == (ledger.credits.has(credit)
-        or (credit.date == date and credit.window == window and new.has(credit.download)))
-  }
-
-  unfold credited.is_settled(until, network)
 }
 
+// The only credits that fall due in `from..until` are that day's, in that window.
 proof fn falls_due(
   entries: [Entry],
   credit: Credit,
@@ -208,17 +182,15 @@ proof fn falls_due(
         and not is_earned(entries, credit.download, earlier, network)))
 
   morning = Stretch { window: credit.window, until: midnight(date) }
-  prove (credit.date == date) == (midnight(credit.date) == midnight(date))
   stays_earned(entries, earlier, entries, later, credit.download, network)
   if credit.window == window {
     stays_earned(entries, morning, entries, earlier, credit.download, network)
-    stays_earned(entries, earlier, entries, morning, credit.download, network)
   } else {
     stays_earned(entries, later, entries, earlier, credit.download, network)
   }
 }
 
-// What `count_new` returns, and leaves counted, in the ledger's terms.
+// A window that has the ledger's audio earns what the ledger does.
 pub proof fn window_earns(window: Window, entries: [Entry], stretch: Stretch, network: Rules) {
   require has_audio_of(window, entries, stretch, network)
   claim every download: Download {
@@ -234,23 +206,12 @@ pub proof fn time_only_adds(entries: [Entry], window: Int, from: Int, until: Int
     if is_earned(entries, download, Stretch { window, until: from }, network) {
       is_earned(entries, download, Stretch { window, until }, network)
     }
-  } by {
-    stays_earned(
-      entries,
-      Stretch { window, until: from },
-      entries,
-      Stretch { window, until },
-      download,
-      network,
-    )
   }
 }
 
 pub proof fn starts_empty(entries: [Entry], stretch: Stretch, network: Rules) {
   require every entry in entries { not entry.is_in(stretch, network) }
-  claim every download: Download { not is_earned(entries, download, stretch, network) } by {
-    nothing_earns_nothing(entries, stretch, download, network)
-  }
+  claim every download: Download { not is_earned(entries, download, stretch, network) }
 }
 
 // What's true as the hour `now` begins, if downloads were last credited at the hour `settled`.
@@ -268,6 +229,7 @@ pub spec fn Ledger.is_in_step(
     and has_counts_of(window, @entries, Stretch { window: began, until: settled }, network)
 }
 
+// Whether no other day's figures have changed, and no later day has any.
 pub spec fn Ledger.only_adds_to(self, date: time.Date, had: Ledger) -> Bool {
   (every credit in @credits { midnight(credit.date) <= midnight(date) })
     and every other: time.Date, episode: Text {
@@ -279,14 +241,6 @@ pub proof fn begins_in_step(window: Window, now: Int, network: Rules) {
   require window.editions == network.editions, window.counted.is_empty()
   require every transfer: Transfer, byte: Int { not window.has_received(transfer, byte) }
   claim Ledger {}.is_in_step(window, now, now, network)
-
-  prove every download: Download, stretch: Stretch {
-    not is_earned([], download, stretch, network)
-  } by {
-    nothing_earns_nothing([], stretch, download, network)
-  }
-
-  unfold Ledger {}.is_settled(now, network)
 }
 
 pub proof fn settles_each_day(ledger: Ledger, until: Int, network: Rules) {
@@ -297,6 +251,4 @@ pub proof fn settles_each_day(ledger: Ledger, until: Int, network: Rules) {
       ledger.credits.has(credit) == ledger.is_due(credit, network)
     }
   }
-
-  unfold ledger.is_settled(until, network)
 }
