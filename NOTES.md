@@ -11,6 +11,9 @@
   merged across hosts, and one person can count twice.
 - **Is a log that leaves a host's listing withdrawn, or just expired?** It's taken to have expired,
   so it still counts. A host withdraws a log by replacing it with an empty one.
+- **Can a host file a request under the wrong hour?** It's taken not to. Such a line is unreadable,
+  and marks its log's day. So a request at 00:00:01 that's in the log for 23:00 is counted nowhere,
+  and the day of its own time can still be shown as complete.
 
 ## Rules that must always hold
 1. An episode counts when enough audio of one edition reached one listener, and only then.

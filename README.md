@@ -54,18 +54,40 @@ See example/rules.json.
   `header_bytes` says how many.
 
 ## What's proved and what's tested
-Proved:
-- A byte counts once toward the threshold, however often and in whatever order it was delivered.
-- A delivery is credited to its own listener and edition, and only its audio is.
-- A window counts a listener for an episode exactly when one edition's credit reaches the bytes that
-  it needs, and never a second time.
-- A threshold comes to the fewest bytes that meet it: at least one, and at most all of the audio.
-- A request that's recognized as a robot's delivers nothing, and none delivers more than its body.
+Each part says what's proved, and then where the proof stops. What lies beyond that is only tested.
+No proof says that a command finishes, or doesn't fail. src/ledger.stet states the rules of counting.
 
-Only tested:
-- Reading the rules and the logs, recognizing robots, and printing the report.
-- Where windows begin and end, which days are marked, and that a replaced log leaves nothing behind.
-  These are compared with a slow model on generated logs.
-- Syncing, against fake hosts, with network faults, crashes, power cuts and two runs at once.
+**A day's figures.** A day's figure for an episode is exactly the number of downloads that the lines
+read had earned on that day. One is earned when enough different bytes of one edition's audio have
+reached one listener in one window of the clock, from whichever hosts. No listener has two of an
+episode in a window, on one day or on two. A report reads both hosts' logs for every hour from the
+start of the day's first window, and judges every line that isn't blank. *Only tested:* splitting a
+log into lines.
 
-Each log's checksum is checked when it's fetched, and again before it's counted.
+**Marking a day.** A day is incomplete exactly when a log of one of those hours couldn't be opened,
+or had an unreadable line. A report succeeds only if all of its days are complete. *Only tested:*
+which hours and reasons the remarks give, and printing the figures and the marks.
+
+**A log's line.** A line is credited exactly when it's from within its log's hour, and is a GET that
+got 200 or 206, with a body, for an edition's path, with a listener token, and not from a robot. It's
+credited to that listener and edition, with its body's bytes from its offset, or from 0 for a 200. A
+206 with no offset, or bytes that end beyond any file, make such a line unreadable. *Only tested:*
+the names and formats of a line's fields, and telling covers from unknown paths.
+
+**The rules.** Each edition has the episode, path and audio of its entry in the rules file. It needs
+the fewest bytes that meet the threshold for that audio and length: at least one, and at most all.
+The robots and the window's length are the file's, and windows run end to end from 1970-01-05. *Only
+tested:* the file's field names and defaults, and which values are refused, apart from a repeated
+path.
+
+**Replaced logs.** Sync records each listed log whose hour is over, and no other, before it fetches
+any. That takes the hour's earlier version out of the index. Counting opens only the version that
+the index has, and a report saves nothing. A version's file is removed only if another is current
+and has arrived. *Only tested:* that the clock is read before a host is asked, how the store's files
+are named, and that a report reads the index that sync saved.
+
+**Not proved at all** are paging, downloading, retrying and locking. They're tested against fake
+hosts, with network faults, crashes, power cuts and two runs at once. The figures, the marks and the
+printed report are also compared with slow models, on generated input.
+
+**Checked on every run:** each log's checksum, when it's fetched and again before it's counted.
