@@ -55,7 +55,8 @@ See example/rules.json.
 
 ## What's proved and what's tested
 Each part says what's proved, and then where the proof stops. What lies beyond that is only tested.
-No proof says that a command finishes, or doesn't fail. src/ledger.stet states the rules of counting.
+No proof says that a command finishes, or doesn't fail. src/ledger.stet states the rules of
+counting.
 
 **A day's figures.** A day's figure for an episode is exactly the number of downloads that the lines
 read had earned on that day. One is earned when enough different bytes of one edition's audio have
@@ -69,16 +70,16 @@ or had an unreadable line. A report succeeds only if all of its days are complet
 which hours and reasons the remarks give, and printing the figures and the marks.
 
 **A log's line.** A line is credited exactly when it's from within its log's hour, and is a GET that
-got 200 or 206, with a body, for an edition's path, with a listener token, and not from a robot. It's
-credited to that listener and edition, with its body's bytes from its offset, or from 0 for a 200. A
-206 with no offset, or bytes that end beyond any file, make such a line unreadable. *Only tested:*
-the names and formats of a line's fields, and telling covers from unknown paths.
+got 200 or 206, with a body, for an edition's path, with a listener token, and not from a robot.
+It's credited to that listener and edition, with its body's bytes from its offset, or from 0 for a
+200. A 206 with no offset, or bytes that end beyond any file, make such a line unreadable.
+*Only tested:* the names and formats of a line's fields, and telling covers from unknown paths.
 
 **The rules.** Each edition has the episode, path and audio of its entry in the rules file. It needs
 the fewest bytes that meet the threshold for that audio and length: at least one, and at most all.
-The robots and the window's length are the file's, and windows run end to end from 1970-01-05. *Only
-tested:* the file's field names and defaults, and which values are refused, apart from a repeated
-path.
+The robots and the window's length are the file's, and windows run end to end from 1970-01-05.
+*Only tested:* the file's field names and defaults, and which values are refused, apart from a
+repeated path.
 
 **Replaced logs.** Sync records each listed log whose hour is over, and no other, before it fetches
 any. That takes the hour's earlier version out of the index. Counting opens only the version that
