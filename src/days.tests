@@ -41,6 +41,12 @@ test "scraps are pieced together across hosts and hours, and their overlap count
   expect totals(counted([a, b], 24)) == [1, 0, 0]
 }
 
+test "scraps are pieced together when a player escapes part of the path" {
+  a = archive(:a, [("2027-02-01T00", line("2027-02-01T00", "ann", "/tides-2.mp3", 0, 30))])
+  b = archive(:b, [("2027-02-01T01", line("2027-02-01T01", "ann", "/tides%2D2.mp3", 30, 60))])
+  expect totals(counted([a, b], 24)) == [1, 0, 0]
+}
+
 test "a listener counts once in each window, wherever the report begins" {
   times: [Str] = ["2027-02-01T01", "2027-02-01T13", "2027-02-02T01", "2027-02-03T01"]
   a = archive(:a, times.map(at => bees(at, 0, 100)))
