@@ -46,3 +46,36 @@ test "a mistake in the rules is refused, with its place" {
   expect refusal(`"end": 50`, `"end": 10`).contains("must end after it starts")
   expect refusal(`[{"start": 0, "end": 100}]`, "[]").contains("must have some audio")
 }
+
+type Escape = plain | upper | lower
+
+// Writes each character as its entry in `escapes` says, and plainly if it has none.
+fn spelled(name: Str, escapes: [Escape]) -> Text {
+  var path = "/"
+  for at, char in name.char_list() {
+    plain = "{char}"
+    escaped = plain.bytes.map(byte => "%{byte.hex(2)}").join("")
+    path.add(match escapes.get(at) {
+      some(:upper) => escaped.upper_ascii()
+      some(:lower) => escaped.lower_ascii()
+      some(:plain) | none => plain
+    })
+  }
+
+  path
+}
+
+test "a path names one file, however the rules and the log escape it" (
+  in_rules: List<Escape>,
+  in_log: List<Escape>,
+) {
+  name = "é (1+2).mp3"
+  source = rules_json
+    .replace("/bees.mp3", spelled(name, in_rules))
+    .replace(".jpg", spelled("é.jpg", in_rules))
+  parsed = parse(source)
+  expect parsed.find_edition(spelled(name, in_log)) == 2
+  expect parsed.find_edition(spelled("é (1 2).mp3", in_log)) is none
+  expect parsed.is_other_file(spelled("é.jpg", in_log))
+  expect parse(source.replace("/tides.mp3", spelled(name, in_log))) fails RepeatedPath { .. }
+}
