@@ -36,6 +36,8 @@
 - The two hosts' URLs have to differ.
 - Only a GET that got 200 or 206 delivers anything. A path's query is ignored, so each edition needs
   a path of its own.
+- Paths are compared with their percent escapes undone, in the logs and in the rules. Case matters
+  in an edition's path.
 - A listener token that's missing, blank or "-" is no token. Such requests, and those for unknown
   paths, don't make a day incomplete.
 - A log's readable lines count even if others are unreadable. Blank lines are skipped.

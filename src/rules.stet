@@ -29,10 +29,14 @@ pub data Edition { episode: Text, audio: List<Span>, bytes_needed: Positive }
 pub type Rules {
   pub readonly window_hours: Positive,
   pub readonly editions: List<Edition>,
-  edition_by_path: Map<Text, Size>,
-  robots: List<Text>,       // in lower case
-  other_files: List<Text>,  // in lower case
+  edition_by_path: Map<List<u8>, Size>,  // unescaped
+  robots: List<Text>,                    // in lower case
+  other_files: List<List<u8>>,           // unescaped, and in lower case
 }
+
+// Players differ in what they escape, and /caf%C3%A9, /caf%c3%a9 and /café are one file. A path
+// with a % that begins no escape must have been unescaped already.
+fn unescaped(path: Str) -> List<u8> { path.bytes.percent_decode() else copy path.bytes }
 
 pub data RepeatedPath { path: Text }
 
@@ -58,7 +62,9 @@ spec fn Edition.follows(self, entry: EditionEntry, threshold: Threshold) -> Bool
 
 spec fn RulesFile.repeats_a_path(self) -> Bool {
   any later in 0..@editions.size {
-    any earlier in 0..later { @editions[earlier].path == @editions[later].path }
+    any earlier in 0..later {
+      unescaped(@editions[earlier].path) == unescaped(@editions[later].path)
+    }
   }
 }
 
@@ -70,10 +76,12 @@ pub fn parse(source: [u8]) -> Rules {
     }
   }
 
-  // A path leads to the edition that the file gives it to, and any other path leads to none.
+  // A path leads to the edition that the file gives it to, however either is escaped, and any other
+  // path leads to none.
   claim if succeeds and json.decode_strict<RulesFile>(source) returns written {
     every path: Text, at: Size {
-      (result.find_edition(path) == at) == (written.editions.get(at)?.path == path)
+      (result.find_edition(path) == at)
+        == (at < written.editions.size and unescaped(written.editions[at].path) == unescaped(path))
     }
   }
 
@@ -92,10 +100,11 @@ pub fn parse(source: [u8]) -> Rules {
   }
 
   file = json.decode_strict<RulesFile>(source)
-  var editions = List<Edition>(), edition_by_path = Map<Text, Size>()
+  var editions = List<Edition>(), edition_by_path = Map<List<u8>, Size>()
   for entry in file.editions {
-    if edition_by_path.has(entry.path) { fail RepeatedPath { path: entry.path } }
-    edition_by_path[entry.path] = editions.size
+    path = unescaped(entry.path)
+    if edition_by_path.has(path) { fail RepeatedPath { path: entry.path } }
+    edition_by_path[path] = editions.size
     bytes_needed = file.threshold.bytes_needed(spans.distinct_bytes(entry.audio), entry.seconds)
     editions.push(Edition { episode: entry.episode, audio: entry.audio, bytes_needed })
   }
@@ -105,7 +114,7 @@ pub fn parse(source: [u8]) -> Rules {
     editions,
     edition_by_path,
     robots: file.robots.map(robot => robot.lower_ascii()),
-    other_files: file.other_files.map(ending => ending.lower_ascii()),
+    other_files: file.other_files.map(ending => unescaped(ending).lower_ascii()),
   }
 }
 
@@ -129,7 +138,7 @@ pub fn Rules.episodes(self) -> List<Text> {
 }
 
 // Returns the position in `editions` of the one that's served at this path.
-pub fn Rules.find_edition(self, path: Str) -> Size? { @edition_by_path.get(path) }
+pub fn Rules.find_edition(self, path: Str) -> Size? { @edition_by_path.get(unescaped(path)) }
 
 pub fn Rules.is_robot(self, user_agent: Str) -> Bool {
   agent = user_agent.lower_ascii()
@@ -138,6 +147,6 @@ pub fn Rules.is_robot(self, user_agent: Str) -> Bool {
 
 // Whether the path is known not to be an episode, as with a cover or a feed.
 pub fn Rules.is_other_file(self, path: Str) -> Bool {
-  lower = path.lower_ascii()
+  lower = unescaped(path).lower_ascii()
   @other_files.any(ending => lower.ends_with(ending))
 }

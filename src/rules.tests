@@ -79,3 +79,10 @@ test "a path names one file, however the rules and the log escape it" (
   expect parsed.is_other_file(spelled("é.jpg", in_log))
   expect parse(source.replace("/tides.mp3", spelled(name, in_log))) fails RepeatedPath { .. }
 }
+
+test "a path is unescaped once, and needn't be UTF-8 or have valid escapes" {
+  parsed = parse(rules_json.replace("/bees", "/100%25").replace("/tides-2", "/caf%E9"))
+  expect parsed.find_edition(each("/100%25.mp3", "/100%.mp3")) == 2
+  expect parsed.find_edition("/caf%e9.mp3") == 1
+  expect parsed.find_edition(each("/100%2525.mp3", "/caf%e8.mp3")) is none
+}
