@@ -180,6 +180,13 @@ test "sync needs two different hosts" {
   })
 }
 
+test "one host isn't taken for two when its name is in capitals" {
+  with_hosts(() => {
+    ran = run_command("HOST_A_URL=https://a.example HOST_B_URL=https://A.example {sync_command}")
+    expect ran.exit_code == 2 and ran.stderr.contains("are the same")
+  })
+}
+
 test "one host may need a token when the other doesn't" {
   with_hosts(() => {
     host = each("a", "b")
