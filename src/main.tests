@@ -187,6 +187,30 @@ test "one host isn't taken for two when its name is in capitals" {
   })
 }
 
+test "two URLs are refused exactly when they spell one address" {
+  // The URLs of a row are one address.
+  addresses: List<List<Text>> = [
+    ["https://a.example", "https://a.example:443/", "http://a.example", "http://a.example:80?"],
+    ["https://a.example/x", "https://A.Example./x/", "https://a.example//%78//"],
+    ["https://a.example/x?k=1", "https://a.example/x/?k=%31"],
+    ["https://a.example/x?k=2"],
+    ["https://a.example/X"],
+    ["https://a.example:8443/x"],
+    ["https://b.example/x"],
+  ]
+  with_hosts(() => {
+    a = each(0..addresses.size)
+    for b in 0..addresses.size {
+      for a_url in addresses[a] {
+        for b_url in addresses[b] {
+          ran = run_command("HOST_A_URL='{a_url}' HOST_B_URL='{b_url}' {sync_command}")
+          expect ran.stderr.contains("are the same") == (a == b)
+        }
+      }
+    }
+  })
+}
+
 test "one host may need a token when the other doesn't" {
   with_hosts(() => {
     host = each("a", "b")
