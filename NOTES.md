@@ -33,7 +33,8 @@
 - A log whose hour isn't over is left for a later sync.
 - One host's failure doesn't stop the other's sync, and one log's doesn't stop the next. But after
   three downloads in a row have timed out, the rest of that host's are left for the next sync.
-- The two hosts' URLs have to differ.
+- The two hosts' URLs have to differ by more than their spelling, or http and https. Two names for
+  one machine aren't noticed.
 - Only a GET that got 200 or 206 delivers anything. A path's query is ignored, so each edition needs
   a path of its own.
 - Paths are compared with their percent escapes undone, in the logs and in the rules. Case matters

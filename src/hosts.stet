@@ -2,6 +2,7 @@
 import error
 import json { Json }
 import settings
+import url as urls
 import web
 import ./archives { HostName, Version }
 import ./hours { Hour }
@@ -13,13 +14,26 @@ pub fn configured() -> List<LogHost> {
   b = settings.url("HOST_B_URL") else fail error.other("HOST_B_URL isn't set")
 
   // With one host named twice, days would look complete with half of their logs.
-  if Str(a).trim_suffix("/") == Str(b).trim_suffix("/") {
-    fail error.other("HOST_A_URL and HOST_B_URL are the same")
-  }
+  if address_of(a) == address_of(b) { fail error.other("HOST_A_URL and HOST_B_URL are the same") }
 
   a_auth = if settings.has("HOST_A_TOKEN") { web.bearer_from_env("HOST_A_TOKEN", a) } else { none }
   b_auth = if settings.has("HOST_B_TOKEN") { web.bearer_from_env("HOST_B_TOKEN", b) } else { none }
   [host_at(:a, a, a_auth), host_at(:b, b, b_auth)]
+}
+
+// Where a URL leads, however it's spelled. A host is taken to serve the same logs by http and
+// https.
+data Address { host: Text, unusual_port: u16?, folders: List<List<u8>>, query: List<urls.Param> }
+
+fn address_of(url: Url) -> Address {
+  parts = urls.parse(url) else fail error.other("a host's URL isn't valid")
+  path = parts.path.bytes.percent_decode() else panic("a parsed path has valid escapes")
+  Address {
+    host: parts.normalized_host() else fail error.other("a host's name isn't valid"),
+    unusual_port: if parts.port is some(80 | 443) { none } else { parts.port },
+    folders: path.split('/').filter(name => not name.is_empty()).map(name => copy name),
+    query: urls.parse_query(parts.query else ""),
+  }
 }
 
 fn host_at(name: HostName, url: Url, take auth: web.Auth?) -> LogHost {
