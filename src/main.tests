@@ -89,6 +89,15 @@ test "one host's trouble doesn't stop the other's logs" {
   })
 }
 
+test "one host's damaged index doesn't stop the other's logs" {
+  with_hosts(() => {
+    Peers.publish("b", "2027-02-01T10", "log")
+    write_file("store/a/index.json", "[")
+    expect run_command(sync_command).exit_code == 3
+    expect read_file(stored_path("b", "2027-02-01T10", "log")) == "log"
+  })
+}
+
 test "a listing that's malformed or never ends is refused" {
   entry = `{"hour":"2027-02-01T10","sha256":"` + checksum("") + `"}`
   with_hosts(() => {
