@@ -1,8 +1,8 @@
 // These tests run the real main against two fake hosts, on a simulated disk, network and clock.
 // Each begins on 2027-03-01 at 09:00 UTC.
 import server/scenarios {
-  Behavior, CommandResult, Peers, check_concurrent, peer_address, read_file, run_command, set_peer,
-  set_peer_behavior, wait, write_file,
+  Behavior, CommandResult, Peers, check_concurrent, main_host, peer_address, read_file, run_command,
+  set_peer, set_peer_behavior, wait, write_file,
 }
 import ./fake_hosts { FakeHosts }
 import ./samples { checksum, line, rules_json }
@@ -410,6 +410,36 @@ test "whatever fails, a report has the old log, the new one or a mark, and the n
     if synced.exit_code == 0 { expect after.contains("tides: 1") }
 
     expect sync_and_report().stdout.starts_with("2027-02-01  1 download  INCOMPLETE\n  tides: 1\n")
+  })
+}
+
+// Publishes two logs on each host, and returns the files that they belong in.
+fn publish_a_few() -> List<Text> {
+  var files = List<Text>()
+  for host in ["a", "b"] {
+    for hour in ["2027-02-01T10", "2027-02-01T11"] {
+      Peers.publish(host, hour, "log")
+      files.push(stored_path(host, hour, "log"))
+    }
+  }
+
+  files
+}
+
+test "whichever part of the store can't be used, sync fetches each log that doesn't need it" {
+  with_hosts(() => {
+    files = publish_a_few()
+    host = each("a", "b")
+    folder = "store/{host}"
+    denied: Text = each(folder, "{folder}/index.json", stored_path(host, "2027-02-01T10", "log"))
+    main_host().edit_disk(disk => { disk.denied = [denied] })
+    ran = run_command("{sync_command} {each("", "--recheck")}")
+    main_host().edit_disk(disk => { disk.denied = [] })
+
+    expect ran.exit_code == 3 and ran.stderr.contains(denied)
+    for file in files {
+      expect (read_file(file) is none) == file.starts_with(denied.trim_suffix("index.json"))
+    }
   })
 }
 
