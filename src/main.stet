@@ -56,9 +56,12 @@ fn run_sync(store: Path, options: SyncOptions) -> u8 {
     for at, outcome in outcomes {
       name = log_hosts[at].name
       Console.print("host {name}: {outcome.fetched} fetched, {outcome.unchanged} unchanged")
-      for problem in outcome.problems {
-        exit_code = io.report(exit_incomplete, "podcount: host {name}: {problem}")
+      for problem in outcome.host_problems + outcome.store_problems {
+        Log.line("podcount: host {name}: {problem}")
       }
+
+      if not outcome.host_problems.is_empty() { exit_code = max(exit_code, exit_incomplete) }
+      if not outcome.store_problems.is_empty() { exit_code = exit_io_failed }
     }
   }
 

@@ -329,13 +329,17 @@ test "a damaged copy counts for nothing, and marks its day" {
   })
 }
 
-test "a damaged index stops a report and a sync, and isn't overwritten" {
+test "a damaged index stops a report and its host's sync, and isn't overwritten" {
   with_hosts(() => {
     expect run_command(sync_command).exit_code == 0
     write_file("store/b/index.json", "[")
-    ran = run_command(each(report_command, sync_command))
+    (command, stdout) = each(
+      (report_command, ""),
+      (sync_command, "host a: 0 fetched, 0 unchanged\nhost b: 0 fetched, 0 unchanged\n"),
+    )
+    ran = run_command(command)
     expect ran.exit_code == 3 and ran.stderr.contains("b/index.json can't be read")
-    expect ran.stdout.is_empty() and read_file("store/b/index.json") == "["
+    expect ran.stdout == stdout and read_file("store/b/index.json") == "["
   })
 }
 

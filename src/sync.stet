@@ -5,11 +5,24 @@ import ./hosts { LogHost }
 // Each download that times out takes minutes, and there may be thousands to go.
 const max_timeouts_in_a_row = 3
 
-pub data Outcome { fetched: Int = 0, unchanged: Int = 0, problems: List<LogLine> = [] }
+pub data Outcome {
+  fetched: Int = 0,
+  unchanged: Int = 0,
+  host_problems: List<LogLine> = [],
+  store_problems: List<LogLine> = [],
+}
 
 // Fetches the logs that are new, late or replaced. With `recheck`, it also reads each local copy,
-// and fetches the damaged ones again. It only fails for trouble with the store.
+// and fetches the damaged ones again.
 pub fn from_host(host: LogHost, store: Path, recheck: Bool) -> Outcome {
+  var outcome = Outcome {}
+
+  // A failure that got out would cancel the other host's sync.
+  update(host, store, recheck, edit outcome) catch e { outcome.store_problems.push("{e}") }
+  outcome
+}
+
+fn update(host: LogHost, store: Path, recheck: Bool, edit outcome: Outcome) {
   // A replacement is on record before it's fetched, so a failure can't leave the old log counting.
   claim before LogHost.download(_, _, _) { Archive.note_listed returned _ }
 
@@ -27,31 +40,45 @@ pub fn from_host(host: LogHost, store: Path, recheck: Bool) -> Outcome {
 
   var archive = archives.open(store, host.name)
   asked_at = Clock.now()
-  listed = host.list() catch e { return Outcome { problems: ["can't list its logs: {e}"] } }
+  listed = host.list() catch e {
+    outcome.host_problems.push("can't list its logs: {e}")
+    return
+  }
 
   // A log of an hour that isn't over is only a part, and would make its day look complete.
   finished = listed.filter(version => version.hour.end() <= asked_at)
   archive.note_listed(finished)
-  outcome = fetch_missing(host, archive, finished, recheck)
+  fetch_missing(host, archive, finished, recheck, edit outcome)
   archive.remove_replaced()
-  outcome
 }
 
-fn fetch_missing(host: LogHost, archive: Archive, versions: [Version], recheck: Bool) -> Outcome {
-  var outcome = Outcome {}, timeouts = 0
+fn fetch_missing(
+  host: LogHost,
+  archive: Archive,
+  versions: [Version],
+  recheck: Bool,
+  edit outcome: Outcome,
+) {
+  var timeouts = 0
   for version in versions {
-    if archive.has_copy(version) and (not recheck or archive.is_intact(version)) {
+    is_in_place = (archive.has_copy(version)
+        and (not recheck or archive.is_intact(version))) catch e {
+      outcome.store_problems.push("{e}")
+      continue
+    }
+
+    if is_in_place {
       outcome.unchanged += 1
       continue
     }
 
     if timeouts == max_timeouts_in_a_row {
-      outcome.problems.push("it has stopped answering, so the rest is left for the next sync")
+      outcome.host_problems.push("it has stopped answering, so the rest is left for the next sync")
       break
     }
 
     host.download(version, archive.path_of(version)) catch e {
-      outcome.problems.push("can't fetch {version.hour}: {e}")
+      outcome.host_problems.push("can't fetch {version.hour}: {e}")
       timeouts = if e.cause is :timed_out { timeouts + 1 } else { 0 }
       continue
     }
@@ -59,6 +86,4 @@ fn fetch_missing(host: LogHost, archive: Archive, versions: [Version], recheck: 
     timeouts = 0
     outcome.fetched += 1
   }
-
-  outcome
 }
