@@ -447,6 +447,17 @@ test "whichever part of the store can't be used, sync fetches each log that does
   })
 }
 
+test "a log that doesn't fit on the disk is the store's failure, and the next is still fetched" {
+  with_hosts(() => {
+    Peers.publish("a", "2027-02-01T10", "log".repeat(10_000))
+    Peers.publish("a", "2027-02-01T11", "log")
+    set_peer("b", each(:ok, :down))
+    main_host().edit_disk(disk => { disk.free_bytes = 20_000 })
+    ran = run_command(sync_command)
+    expect ran.stdout.starts_with("host a: 1 fetched") and ran.exit_code == 3
+  })
+}
+
 test "two commands at once act as if one ran after the other" {
   with_hosts(() => {
     replace_a_synced_log()
