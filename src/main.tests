@@ -458,6 +458,19 @@ test "a log that doesn't fit on the disk is the store's failure, and the next is
   })
 }
 
+test "whichever write fails, sync exits with 3 unless it has every log" {
+  with_hosts(() => {
+    files = publish_a_few()
+    most_changes = 50
+    failing = each(0..most_changes)
+    main_host().edit_disk(disk => { disk.failing_changes = [failing] })
+    ran = run_command(sync_command)
+    expect main_host().edit_disk(disk => disk.changes_tried) < most_changes
+    expect ran.exit_code == if ran.stderr.is_empty() { 0 } else { 3 }
+    if ran.exit_code == 0 { expect files.all(file => read_file(file) == "log") }
+  })
+}
+
 test "two commands at once act as if one ran after the other" {
   with_hosts(() => {
     replace_a_synced_log()
