@@ -1,4 +1,5 @@
 // Brings the store up to date with one host.
+import system
 import ./archives { Archive, Version }
 import ./hosts { LogHost }
 
@@ -78,7 +79,13 @@ fn fetch_missing(
     }
 
     host.download(version, archive.path_of(version)) catch e {
-      outcome.host_problems.push("can't fetch {version.hour}: {e}")
+      problem: LogLine = "can't fetch {version.hour}: {e}"
+      if system.fs_error_of(e) is none {
+        outcome.host_problems.push(problem)
+      } else {
+        outcome.store_problems.push(problem)
+      }
+
       timeouts = if e.cause is :timed_out { timeouts + 1 } else { 0 }
       continue
     }
