@@ -2,7 +2,7 @@
 // Each begins on 2027-03-01 at 09:00 UTC.
 import server/scenarios {
   Behavior, CommandResult, Peers, check_concurrent, main_host, peer_address, read_file, run_command,
-  set_peer, set_peer_behavior, wait, write_file,
+  set_peer, set_peer_behavior, start_command, wait, write_file,
 }
 import ./fake_hosts { FakeHosts }
 import ./samples { checksum, line, rules_json }
@@ -468,6 +468,18 @@ test "whichever write fails, sync exits with 3 unless it has every log" {
     expect main_host().edit_disk(disk => disk.changes_tried) < most_changes
     expect ran.exit_code == if ran.stderr.is_empty() { 0 } else { 3 }
     if ran.exit_code == 0 { expect files.all(file => read_file(file) == "log") }
+  })
+}
+
+test "a command whose output is lost exits with 3, and sync still tells of its problems" {
+  with_hosts(() => {
+    set_peer("b", :down)
+    expect run_command(sync_command).exit_code == 1
+    command = each(sync_command, report_command)
+    running = start_command(command)
+    running.close_output()
+    expect running.wait_for_exit(1m) == 3
+    expect running.stderr().contains("host b: can't list its logs") == (command == sync_command)
   })
 }
 
