@@ -50,12 +50,12 @@ fn run_sync(store: Path, options: SyncOptions) -> u8 {
   io.make_folders(store)
   _lock = io.lock("{store}/")
 
-  var exit_code: u8 = 0
+  var exit_code: u8 = 0, summary = ""
   with Http = client.new_pool(quiet: true) {
     outcomes = tasks.map(log_hosts, host => sync.from_host(host, store, options.recheck))
     for at, outcome in outcomes {
       name = log_hosts[at].name
-      Console.print("host {name}: {outcome.fetched} fetched, {outcome.unchanged} unchanged")
+      summary.add("host {name}: {outcome.fetched} fetched, {outcome.unchanged} unchanged\n")
       for problem in outcome.host_problems + outcome.store_problems {
         Log.line("podcount: host {name}: {problem}")
       }
@@ -65,6 +65,7 @@ fn run_sync(store: Path, options: SyncOptions) -> u8 {
     }
   }
 
+  io.write_stdout(summary)
   exit_code
 }
 
