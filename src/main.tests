@@ -179,6 +179,17 @@ test "--recheck mends a damaged copy, and fetches no other" {
   })
 }
 
+test "--recheck tells of a damaged copy that its host no longer has" {
+  with_hosts(() => {
+    Peers.publish("a", "2027-02-01T10", "whole")
+    expect run_command(sync_command).exit_code == 0
+    write_file(stored_path("a", "2027-02-01T10", "whole"), "who")
+    Peers.expire_all()
+    ran = run_command("{sync_command} --recheck")
+    expect ran.exit_code == 1 and ran.stderr.contains("host a: can't fetch 2027-02-01T10")
+  })
+}
+
 test "sync needs two different hosts" {
   with_hosts(() => {
     name = each("HOST_A_URL", "HOST_B_URL")
