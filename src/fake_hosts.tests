@@ -12,8 +12,14 @@ pub shared type FakeHosts {
   tokenless: Set<Text> = Set(),
 }
 
-// What goes wrong with the download of an hour's log, or with the page that follows that hour.
-pub type Trouble = stalls | is_refused | fails_once(status: Int) | ends_listing
+// What goes wrong with an hour's log, or with the page that follows that hour.
+pub type Trouble =
+  | stalls
+  | is_refused
+  | fails_once(status: Int)
+  | is_unlisted
+  | is_gone
+  | ends_listing
 
 pub fn FakeHosts.new() -> FakeHosts { FakeHosts {} }
 
@@ -36,14 +42,15 @@ fn FakeHosts.download(edit self, host: Str, hour: Str) -> FakeResponse {
       _ = @troubles.swap_remove(hour)
       FakeResponse { status }
     }
-    some(:ends_listing) | none => FakeResponse { body }
+    some(:is_gone) => FakeResponse { status: 404 }
+    some(:is_unlisted | :ends_listing) | none => FakeResponse { body }
   }
 }
 
 fn FakeHosts.page(self, host: Str, after: Str) -> Text {
   var entries = List<Text>()
   for (owner, hour), contents in @logs {
-    if owner == host and hour > after {
+    if owner == host and hour > after and @troubles.get(hour) is not some(:is_unlisted | :is_gone) {
       entries.push(json.object().put("hour", hour).put("sha256", checksum(contents)).finish())
     }
   }

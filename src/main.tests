@@ -190,6 +190,32 @@ test "--recheck tells of a damaged copy that its host no longer has" {
   })
 }
 
+type AtHost = listed | unlisted | gone
+data StoredLog { at_host: AtHost, is_damaged: Bool }
+type StoredLogs = List<StoredLog> where it.size <= 6
+
+test "--recheck mends each copy that it can, and names each that it can't" (logs: StoredLogs) {
+  with_hosts(() => {
+    for at in 0..logs.size { Peers.publish("a", "2027-02-01T1{at}", "whole") }
+    expect run_command(sync_command).exit_code == 0
+    for at, log in logs {
+      hour = "2027-02-01T1{at}"
+      if log.is_damaged { write_file(stored_path("a", hour, "whole"), "who") }
+      if log.at_host is :unlisted { Peers.set_trouble(hour, :is_unlisted) }
+      if log.at_host is :gone { Peers.set_trouble(hour, :is_gone) }
+    }
+
+    ran = run_command("{sync_command} --recheck")
+    lost = StoredLog { at_host: :gone, is_damaged: true }
+    expect ran.exit_code == if logs.has(lost) { 1 } else { 0 }
+    for at, log in logs {
+      hour = "2027-02-01T1{at}"
+      expect ran.stderr.contains(hour) == (log == lost)
+      expect read_file(stored_path("a", hour, "whole")) == if log == lost { "who" } else { "whole" }
+    }
+  })
+}
+
 test "sync needs two different hosts" {
   with_hosts(() => {
     name = each("HOST_A_URL", "HOST_B_URL")
