@@ -31,6 +31,8 @@
   Its file is removed once the replacement has arrived. No other log is ever removed.
 - A listing is used only if all of its pages arrive and make sense.
 - A log whose hour isn't over is left for a later sync.
+- A log that has left its listing is only looked at by `--recheck`, which asks the host for it if
+  the copy is missing or damaged. So a log that's lost for good doesn't fail every plain sync.
 - One host's failure doesn't stop the other's sync, and one log's doesn't stop the next. But after
   three downloads in a row have timed out, the rest of that host's are left for the next sync.
 - The two hosts' URLs have to differ by more than their spelling, or http and https. Two names for

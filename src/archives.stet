@@ -71,6 +71,13 @@ fn Archive.current(self, hour: Hour) -> Version? {
   Version { hour, sha256: try @index.current.get(hour) }
 }
 
+// Returns each hour's current version, oldest first, whether or not its host still lists it.
+pub fn Archive.versions(self) -> List<Version> {
+  @index.current
+    .map((hour, checksum) => Version { hour, sha256: checksum })
+    .sorted_by(version => version.hour)
+}
+
 pub fn Archive.path_of(self, version: Version) -> Path {
   "{@folder}/{version.hour}.{version.sha256}.jsonl"
 }

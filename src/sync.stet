@@ -49,7 +49,8 @@ fn update(host: LogHost, store: Path, recheck: Bool, edit outcome: Outcome) {
   // A log of an hour that isn't over is only a part, and would make its day look complete.
   finished = listed.filter(version => version.hour.end() <= asked_at)
   archive.note_listed(finished)
-  fetch_missing(host, archive, finished, recheck, edit outcome)
+  wanted = if recheck { archive.versions() } else { finished }
+  fetch_missing(host, archive, wanted, recheck, edit outcome)
   archive.remove_replaced()
 }
 
