@@ -157,6 +157,15 @@ test "a host that stops answering is left for the next sync" {
   })
 }
 
+test "three logs that always stall don't keep a later one from the next sync" {
+  with_hosts(() => {
+    for hour in 10..14 { Peers.publish("a", "2027-02-01T{hour}", "log") }
+    for hour in 10..13 { Peers.set_trouble("2027-02-01T{hour}", :stalls) }
+    expect run_command(sync_command).stderr.contains("the rest is left for the next sync")
+    expect run_command(sync_command).stdout.starts_with("host a: 1 fetched")
+  })
+}
+
 test "only timeouts in a row make sync give up on a host" {
   with_hosts(() => {
     for hour in 10..19 { Peers.publish("a", "2027-02-01T{hour}", "log") }
