@@ -166,6 +166,30 @@ test "three logs that always stall don't keep a later one from the next sync" {
   })
 }
 
+// How many logs stall before each one that doesn't.
+type StallRun = Int where 0 <= it <= 4
+type StallRuns = List<StallRun> where it.size <= 3
+
+test "whichever logs stall, a sync for every three of them and one more get all the others" (
+  runs: StallRuns,
+) {
+  with_hosts(() => {
+    var good_hours = List<Text>()
+    for at, stalling in runs {
+      for of_day in 0..=stalling {
+        hour = "2027-02-0{at + 1}T0{of_day}"
+        Peers.publish("a", hour, "log")
+        if of_day < stalling { Peers.set_trouble(hour, :stalls) } else { good_hours.push(hour) }
+      }
+    }
+
+    for _ in 0..=runs.sum() / 3 { _ = run_command(sync_command) }
+    for hour in good_hours { expect read_file(stored_path("a", hour, "log")) == "log" }
+    expect run_command(sync_command).stdout
+      .starts_with("host a: 0 fetched, {good_hours.size} unchanged")
+  })
+}
+
 test "only timeouts in a row make sync give up on a host" {
   with_hosts(() => {
     for hour in 10..19 { Peers.publish("a", "2027-02-01T{hour}", "log") }
