@@ -34,7 +34,8 @@
 - A log that has left its listing is only looked at by `--recheck`, which asks the host for it if
   the copy is missing or damaged. So a log that's lost for good doesn't fail every plain sync.
 - One host's failure doesn't stop the other's sync, and one log's doesn't stop the next. But after
-  three downloads in a row have timed out, the rest of that host's are left for the next sync.
+  three downloads in a row have timed out, the rest of that host's are left for the next sync,
+  which begins with them.
 - The two hosts' URLs have to differ by more than their spelling, or http and https. Two names for
   one machine aren't noticed.
 - Only a GET that got 200 or 206 delivers anything. A path's query is ignored, so each edition needs

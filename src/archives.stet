@@ -112,6 +112,15 @@ pub fn Archive.open_log(self, hour: Hour) -> io.File {
   io.open(@path_of(version))
 }
 
+// The first log that was left out when a sync last gave up on the host. It only sets the order of
+// downloads, so a file that doesn't hold an hour is as good as none.
+pub fn Archive.resume_point(self) -> Hour? {
+  saved = io.read("{@folder}/resume.txt") catch io.Error { reason: :missing, .. } { return none }
+  Hour.read(try saved.utf8())
+}
+
+pub fn Archive.save_resume_point(self, hour: Hour) { io.save("{@folder}/resume.txt", "{hour}") }
+
 // Removes each replaced version whose replacement has arrived.
 pub fn Archive.remove_replaced(self) {
   claim before io.remove(removed, _) {

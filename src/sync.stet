@@ -2,6 +2,7 @@
 import system
 import ./archives { Archive, Version }
 import ./hosts { LogHost }
+import ./hours { Hour }
 
 // Each download that times out takes minutes, and there may be thousands to go.
 const max_timeouts_in_a_row = 3
@@ -61,8 +62,12 @@ fn fetch_missing(
   recheck: Bool,
   edit outcome: Outcome,
 ) {
-  var timeouts = 0
-  for version in versions {
+  // What was left out goes first, or logs that always stall would hold up the later ones for good.
+  resume_point = archive.resume_point()
+  in_turn = versions.sorted_by(version => resume_point is some(hour) and version.hour < hour)
+
+  var timeouts = 0, first_left_out: Hour? = none
+  for version in in_turn {
     is_in_place = (archive.has_copy(version)
         and (not recheck or archive.is_intact(version))) catch e {
       outcome.store_problems.push("{e}")
@@ -75,8 +80,8 @@ fn fetch_missing(
     }
 
     if timeouts == max_timeouts_in_a_row {
-      outcome.host_problems.push("it has stopped answering, so the rest is left for the next sync")
-      break
+      if first_left_out is none { first_left_out = version.hour }
+      continue
     }
 
     host.download(version, archive.path_of(version)) catch e {
@@ -93,5 +98,10 @@ fn fetch_missing(
 
     timeouts = 0
     outcome.fetched += 1
+  }
+
+  if first_left_out is some(hour) {
+    outcome.host_problems.push("it has stopped answering, so the rest is left for the next sync")
+    archive.save_resume_point(hour)
   }
 }
