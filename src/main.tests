@@ -553,6 +553,18 @@ test "a command whose output is lost exits with 3, and sync still tells of its p
   })
 }
 
+test "whatever cuts a download off, none of it stays behind once its log is replaced" {
+  with_hosts(() => {
+    Peers.publish("a", "2027-02-01T10", "first")
+    _ = simulate(() => run_command(sync_command))
+    Peers.publish("a", "2027-02-01T10", "second")
+    expect run_command(sync_command).exit_code == 0
+    files = main_host().edit_disk(disk => disk.files.keys())
+    expect files.filter(file => file.starts_with("store/a/")).sorted()
+      == [stored_path("a", "2027-02-01T10", "second"), "store/a/index.json"]
+  })
+}
+
 test "two commands at once act as if one ran after the other" {
   with_hosts(() => {
     replace_a_synced_log()
