@@ -2,6 +2,7 @@
 // hour's log is current, and each version's file is named by its checksum. So saving the index
 // retires a replaced log at once, whether or not its replacement can be fetched.
 import codec
+import file_changes
 import io
 import json { Json }
 import sha256
@@ -120,6 +121,11 @@ pub fn Archive.resume_point(self) -> Hour? {
 }
 
 pub fn Archive.save_resume_point(self, hour: Hour) { io.save("{@folder}/resume.txt", "{hour}") }
+
+// Removes what's left of any download that was killed.
+pub fn Archive.remove_unfinished(self) {
+  if file_changes.remove_temps(@folder) > 0 { io.sync(@folder) }
+}
 
 // Removes each replaced version whose replacement has arrived.
 pub fn Archive.remove_replaced(self) {

@@ -53,6 +53,7 @@ fn update(host: LogHost, store: Path, recheck: Bool, edit outcome: Outcome) {
   wanted = if recheck { archive.versions() } else { finished }
   fetch_missing(host, archive, wanted, recheck, edit outcome)
   archive.remove_replaced()
+  archive.remove_unfinished()
 }
 
 fn fetch_missing(
