@@ -74,6 +74,8 @@ fn Archive.current(self, hour: Hour) -> Version? {
 
 // Returns each hour's current version, oldest first, whether or not its host still lists it.
 pub fn Archive.versions(self) -> List<Version> {
+  claim every version: Version { result.has(version) == (@current(version.hour) == version) }
+
   @index.current
     .map((hour, checksum) => Version { hour, sha256: checksum })
     .sorted_by(version => version.hour)
@@ -105,7 +107,15 @@ pub fn Archive.open_log(self, hour: Hour) -> io.File {
       and result.name == @path_of(version).display()
   }
 
+  // A log is said to be absent only for a true reason.
   claim fails Absence.not_listed == (@current(hour) is none)
+  claim if fails Absence.not_fetched {
+    @current(hour) is some(version) and last Archive.has_copy(self, version) returned false
+  }
+
+  claim if fails Absence.damaged {
+    @current(hour) is some(version) and last Archive.is_intact(self, version) returned false
+  }
 
   version = @current(hour) else fail Absence.not_listed
   if not @has_copy(version) { fail Absence.not_fetched }

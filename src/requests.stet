@@ -88,6 +88,9 @@ fn classify(line: Line, network: Rules) -> Request {
     if line.has_token() { result is :delivery(_) | :unreadable(_) } else { result is :no_token }
   }
 
+  // A request that sent no file to a person never marks its day, and gets no remark.
+  claim if not line.sent_file_to_person(network) { result is :excluded }
+
   body_bytes = line.bytes - line.header_bytes
   if line.method != "GET" or line.status is not 200 | 206 or body_bytes == 0 { return :excluded }
   if network.is_robot(line.agent else "") { return :excluded }

@@ -14,9 +14,27 @@ pub data Outcome {
   store_problems: List<LogLine> = [],
 }
 
+spec fn Outcome.has_problems(self) -> Bool {
+  not @host_problems.is_empty() or not @store_problems.is_empty()
+}
+
+spec fn was_found_or_fetched(version: Version) -> Bool {
+  is_in_place(_, version, _) returned true or LogHost.download(_, version, _) returned _
+}
+
 // Fetches the logs that are new, late or replaced. With `recheck`, it also reads each local copy,
 // and fetches the damaged ones again.
 pub fn from_host(host: LogHost, store: Path, recheck: Bool) -> Outcome {
+  // It has no other way to write or remove a file.
+  claim never uses files except [
+    files.read,
+    Archive.note_listed,
+    LogHost.download,
+    Archive.save_resume_point,
+    Archive.remove_replaced,
+    Archive.remove_unfinished,
+  ]
+
   var outcome = Outcome {}
 
   // A failure that got out would cancel the other host's sync.
@@ -39,6 +57,15 @@ fn update(host: LogHost, store: Path, recheck: Bool, edit outcome: Outcome) {
   }
 
   claim if succeeds { LogHost.list failed _ or Archive.note_listed returned _ }
+
+  // Unless it tells of a problem, it has the listed log of every hour that it put on record.
+  claim if succeeds and not outcome.has_problems() {
+    any Archive.note_listed(_, noted) returned _ {
+      every version in noted {
+        any kept in noted { kept.hour == version.hour and was_found_or_fetched(kept) }
+      }
+    }
+  }
 
   var archive = archives.open(store, host.name)
   asked_at = Clock.now()
@@ -63,19 +90,23 @@ fn fetch_missing(
   recheck: Bool,
   edit outcome: Outcome,
 ) {
+  // No log is passed over in silence.
+  claim if succeeds and not outcome.has_problems() {
+    every version in versions { was_found_or_fetched(version) }
+  }
+
   // What was left out goes first, or logs that always stall would hold up the later ones for good.
   resume_point = archive.resume_point()
   in_turn = versions.sorted_by(version => resume_point is some(hour) and version.hour < hour)
 
   var timeouts = 0, first_left_out: Hour? = none
   for version in in_turn {
-    is_in_place = (archive.has_copy(version)
-        and (not recheck or archive.is_intact(version))) catch e {
+    is_unchanged = is_in_place(archive, version, recheck) catch e {
       outcome.store_problems.push("{e}")
       continue
     }
 
-    if is_in_place {
+    if is_unchanged {
       outcome.unchanged += 1
       continue
     }
@@ -105,4 +136,8 @@ fn fetch_missing(
     outcome.host_problems.push("it has stopped answering, so the rest is left for the next sync")
     archive.save_resume_point(hour)
   }
+}
+
+fn is_in_place(archive: Archive, version: Version, recheck: Bool) -> Bool {
+  archive.has_copy(version) and (not recheck or archive.is_intact(version))
 }
