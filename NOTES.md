@@ -13,7 +13,23 @@
   so it still counts. A host withdraws a log by replacing it with an empty one.
 - **Can a host file a request under the wrong hour?** It's taken not to. Such a line is unreadable,
   and marks its log's day. So a request at 00:00:01 that's in the log for 23:00 is counted nowhere,
-  and the day of its own time can still be shown as complete.
+  and the day of its own time can still be shown as complete. The same goes for a transfer that
+  starts at 23:59:58 and is logged when it ends. If the hosts do that, a line could count in its
+  log's hour, or each day could wait for the logs on either side of it.
+- **Should a failed listing mark any day?** It doesn't. Until a sync gets a host's whole listing, a
+  log that it has replaced still counts, and its day is shown as complete. Only sync's exit code
+  tells. A report could instead say when each host was last listed.
+- **Should a store be tied to its hosts' URLs?** It isn't, so that a host can move. But a sync with
+  the two URLs swapped, or a wrong one, takes those logs for replacements and removes the real ones.
+  Any that the right host has expired are lost, and their days still look complete. The store could
+  remember each URL, and need an option to change it.
+- **How long may a sync take?** There's no limit, since the spec gives no size for a log. A host that
+  sends a byte every few seconds holds it up for as long as it likes, and one that answers 503 costs
+  about 5 s for each log. Reports wait meanwhile. A limit on each download would end the first, but
+  could shut out a large log on a slow line.
+- **Should a malformed line mark its day even if it couldn't have counted?** It does, as with a 304
+  whose `bytes` is null, or a robot's agent that isn't UTF-8. If a host copies such bytes from its
+  callers, any of them can mark a day. Such lines could be skipped instead.
 
 ## Rules that must always hold
 1. An episode counts when enough audio of one edition reached one listener, and only then.

@@ -66,8 +66,9 @@ start of the day's first window, and judges every line that isn't blank. *Only t
 log into lines.
 
 **Marking a day.** A day is incomplete exactly when a log of one of those hours couldn't be opened,
-or had an unreadable line. A report succeeds only if all of its days are complete. *Only tested:*
-which hours and reasons the remarks give, and printing the figures and the marks.
+or had an unreadable line. A log is passed over only if it wasn't listed, has no file or failed its
+checksum. A report succeeds only if all of its days are complete. *Only tested:* computing the
+checksum, which hours and reasons the remarks give, and printing the figures and the marks.
 
 **A log's line.** A line is credited exactly when it's from within its log's hour, and is a GET that
 got 200 or 206, with a body, for an edition's path, with a listener token, and not from a robot.
@@ -78,8 +79,8 @@ It's credited to that listener and edition, with its body's bytes from its offse
 **The rules.** Each edition has the episode, path and audio of its entry in the rules file. It needs
 the fewest bytes that meet the threshold for that audio and length: at least one, and at most all.
 The robots and the window's length are the file's, and windows run end to end from 1970-01-05.
-*Only tested:* the file's field names and defaults, and which values are refused, apart from a
-repeated path.
+*Only tested:* the file's field names and defaults, undoing a path's percent escapes, and which
+values are refused, apart from a repeated path.
 
 **Replaced logs.** Sync records each listed log whose hour is over, and no other, before it fetches
 any. That takes the hour's earlier version out of the index. Counting opens only the version that
@@ -87,8 +88,13 @@ the index has, and a report saves nothing. A version's file is removed only if a
 and has arrived. *Only tested:* that the clock is read before a host is asked, how the store's files
 are named, and that a report reads the index that sync saved.
 
-**Not proved at all** are paging, downloading, retrying and locking. They're tested against fake
-hosts, with network faults, crashes, power cuts and two runs at once. The figures, the marks and the
-printed report are also compared with slow models, on generated input.
+**Syncing.** If a host's sync gets to its end with no problem, it has found or downloaded the listed
+log of every hour that it recorded. *Only tested:* looking for the local copy, rechecking it, and
+turning problems into messages and an exit code.
+
+**Not proved at all** are telling the two hosts apart, paging, downloading, retrying and locking.
+They're tested against fake hosts, with network faults, a failing disk, crashes, power cuts and two
+runs at once. The figures, the marks and the printed report are also compared with slow models, on
+generated input.
 
 **Checked on every run:** each log's checksum, when it's fetched and again before it's counted.
