@@ -23,10 +23,10 @@
   the two URLs swapped, or a wrong one, takes those logs for replacements and removes the real ones.
   Any that the right host has expired are lost, and their days still look complete. The store could
   remember each URL, and need an option to change it.
-- **How long may a sync take?** There's no limit, since the spec gives no size for a log. A host that
-  sends a byte every few seconds holds it up for as long as it likes, and one that answers 503 costs
-  about 5 s for each log. Reports wait meanwhile. A limit on each download would end the first, but
-  could shut out a large log on a slow line.
+- **How long may a sync take?** There's no limit, since the spec gives no size for a log. A host
+  that sends a byte every few seconds holds it up for as long as it likes, and one that answers 503
+  costs about 5 s for each log. Reports wait meanwhile. A limit on each download would end the
+  first, but could shut out a large log on a slow line.
 - **Should a malformed line mark its day even if it couldn't have counted?** It does, as with a 304
   whose `bytes` is null, or a robot's agent that isn't UTF-8. If a host copies such bytes from its
   callers, any of them can mark a day. Such lines could be skipped instead.

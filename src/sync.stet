@@ -25,6 +25,16 @@ spec fn was_found_or_fetched(version: Version) -> Bool {
 // Fetches the logs that are new, late or replaced. With `recheck`, it also reads each local copy,
 // and fetches the damaged ones again.
 pub fn from_host(host: LogHost, store: Path, recheck: Bool) -> Outcome {
+  claim never uses files except [update]
+
+  var outcome = Outcome {}
+
+  // A failure that got out would cancel the other host's sync.
+  update(host, store, recheck, edit outcome) catch e { outcome.store_problems.push("{e}") }
+  outcome
+}
+
+fn update(host: LogHost, store: Path, recheck: Bool, edit outcome: Outcome) {
   // It has no other way to write or remove a file.
   claim never uses files except [
     files.read,
@@ -35,14 +45,6 @@ pub fn from_host(host: LogHost, store: Path, recheck: Bool) -> Outcome {
     Archive.remove_unfinished,
   ]
 
-  var outcome = Outcome {}
-
-  // A failure that got out would cancel the other host's sync.
-  update(host, store, recheck, edit outcome) catch e { outcome.store_problems.push("{e}") }
-  outcome
-}
-
-fn update(host: LogHost, store: Path, recheck: Bool, edit outcome: Outcome) {
   // A replacement is on record before it's fetched, so a failure can't leave the old log counting.
   claim before LogHost.download(_, _, _) { Archive.note_listed returned _ }
 
