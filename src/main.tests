@@ -465,6 +465,31 @@ test "a report needs a store, rules and days in order" {
   })
 }
 
+// ## The hosts' URLs
+
+// Syncs with these fakes as hosts a and b.
+fn sync_from(a: Str, b: Str, options: Str = "") -> CommandResult {
+  urls = "HOST_A_URL={peer_address(a)} HOST_B_URL={peer_address(b)}"
+  run_command("{urls} HOST_A_TOKEN=token-{a} HOST_B_TOKEN=token-{b} {sync_command} {options}")
+}
+
+test "a sync with the URLs swapped doesn't destroy a log that has expired" {
+  with_hosts(() => {
+    hour = "2027-02-01T05"
+    listeners: [Str] = ["ann", "bo", "cy"]
+    publish_quiet_day()
+    Peers.publish("a", hour, listeners.map(who => line(hour, who, "/bees.mp3", 0, 100)).join(""))
+    publish_bees("b", hour, "di", 0, 100)
+    expect run_command(sync_command).exit_code == 0
+
+    Peers.expire_all()
+    publish_bees("b", hour, "di", 0, 100)
+    swapped = sync_from("b", "a")
+    expect sync_and_report() == CommandResult { stdout: "2027-02-01  4 downloads\n  bees: 4\n" }
+    expect swapped.exit_code == 2
+  })
+}
+
 // ## Failures and races
 
 // Ann's download has been synced, and host a then replaces its log with one that has Bo's.
