@@ -10,6 +10,7 @@ pub shared type FakeHosts {
   logs: Map<(Text, Text), Text> = Map(),
   troubles: Map<Text, Trouble> = Map(),  // by hour
   tokenless: Set<Text> = Set(),
+  request_count: Int = 0,
 }
 
 // What goes wrong with an hour's log, or with the page that follows that hour.
@@ -32,6 +33,8 @@ pub fn FakeHosts.expire_all(edit self) { @logs.clear() }
 pub fn FakeHosts.set_trouble(edit self, hour: Str, trouble: Trouble) { @troubles[hour] = trouble }
 
 pub fn FakeHosts.need_no_token(edit self, host: Str) { @tokenless.add(host) }
+
+pub fn FakeHosts.requests_so_far(self) -> Int { @request_count }
 
 fn FakeHosts.download(edit self, host: Str, hour: Str) -> FakeResponse {
   body = @logs.get((host, hour)) else return FakeResponse { status: 404 }
@@ -68,6 +71,7 @@ pub FakeHosts is Peers {
     token: Text? = if @tokenless.has(request.peer) { none } else { "Bearer token-{request.peer}" }
     expect request.header("authorization") == token
 
+    @request_count += 1
     after = request.query.get("after") else ""
     match request.route {
       ["GET", "logs.json"] if @troubles.get(after) == :ends_listing => FakeResponse { status: 500 }

@@ -490,6 +490,66 @@ test "a sync with the URLs swapped doesn't destroy a log that has expired" {
   })
 }
 
+fn stored_files() -> Map<Text, List<u8>> { main_host().edit_disk(disk => copy disk.files) }
+
+type Site = north | south | east
+data Attempt { a: Site, b: Site, moved_a: Bool, moved_b: Bool, down: Site? }
+type Attempts = List<Attempt> where it.size <= 6
+
+fn Attempt.site_of(self, host: HostName) -> Site {
+  if host is :a { @a } else { @b }
+}
+
+fn Attempt.moves(self, host: HostName) -> Bool {
+  if host is :a { @moved_a } else { @moved_b }
+}
+
+fn Attempt.run(self) -> CommandResult {
+  for site in Site.all {
+    set_peer(site.name, if @down == site { :down } else { :ok }, optional: true)
+  }
+
+  moved = HostName.all.filter(host => @moves(host)).map(host => "--moved {host}")
+  sync_from(@a.name, @b.name, moved.join(" "))
+}
+
+test "whatever URLs are given, a host's logs come only from its first, or from where it moved" (
+  attempts: Attempts,
+) {
+  with_hosts(() => {
+    hour = "2027-02-01T05"
+    for site in Site.all {
+      _ = peer_address(site.name)
+      Peers.publish(site.name, hour, site.name)
+    }
+
+    var homes = Map<HostName, Site>()
+    for attempt in attempts {
+      is_refused = attempt.a == attempt.b or any host in HostName.all, owner, home in homes {
+        if owner == host {
+          attempt.site_of(host) != home and not attempt.moves(host)
+        } else {
+          attempt.site_of(host) == home
+        }
+      }
+
+      (files, requests) = (stored_files(), Peers.requests_so_far())
+      ran = attempt.run()
+      if is_refused {
+        expect ran.exit_code == 2 and stored_files() == files
+        expect Peers.requests_so_far() == requests
+        continue
+      }
+
+      listed = HostName.all.filter(host => attempt.down != attempt.site_of(host))
+      expect ran.exit_code == if listed.size == 2 { 0 } else { 1 }
+      for host in listed { homes[host] = attempt.site_of(host) }
+      expect stored_files().keys().filter(file => file.ends_with(".jsonl")).sorted()
+        == homes.map((host, home) => stored_path(host.name, hour, home.name)).sorted()
+    }
+  })
+}
+
 // ## Failures and races
 
 // Ann's download has been synced, and host a then replaces its log with one that has Bo's.
