@@ -19,10 +19,6 @@
 - **Should a failed listing mark any day?** It doesn't. Until a sync gets a host's whole listing, a
   log that it has replaced still counts, and its day is shown as complete. Only sync's exit code
   tells. A report could instead say when each host was last listed.
-- **Should a store be tied to its hosts' URLs?** It isn't, so that a host can move. But a sync with
-  the two URLs swapped, or a wrong one, takes those logs for replacements and removes the real ones.
-  Any that the right host has expired are lost, and their days still look complete. The store could
-  remember each URL, and need an option to change it.
 - **How long may a sync take?** There's no limit, since the spec gives no size for a log. A host
   that sends a byte every few seconds holds it up for as long as it likes, and one that answers 503
   costs about 5 s for each log. Reports wait meanwhile. A limit on each download would end the
@@ -38,6 +34,8 @@
 4. A listener counts at most once per episode in each counting window.
 5. A replaced log file removes everything its earlier version contributed.
 6. A day is never shown as complete while a log that could change its count is missing.
+7. Once the store knows a host's URL, no other address adds to, replaces or removes that host's
+   logs, unless the user said that it moved.
 
 ## Other rules
 - A download belongs to the day on which it reached the threshold.
@@ -54,6 +52,10 @@
   which begins with them.
 - The two hosts' URLs have to differ by more than their spelling, or http and https. Two names for
   one machine aren't noticed.
+- A URL is never printed, and the store keeps only its SHA-256, in the host's address.txt. A new
+  query, such as a new key, is a new URL.
+- If a host's address.txt is damaged or can't be read, that host isn't synced, the other can't move,
+  and sync exits with 3. Removing the file makes the store take that URL from its next sync.
 - Only a GET that got 200 or 206 delivers anything. A path's query is ignored, so each edition needs
   a path of its own.
 - Paths are compared with their percent escapes undone, in the logs and in the rules. Case matters

@@ -3,13 +3,19 @@
 Counts podcast downloads from the request logs of two download hosts. It pieces partial transfers
 together, and counts an episode only when enough of its audio reached one listener.
 
-    podcount sync --store DIR [--recheck]
+    podcount sync --store DIR [--recheck] [--moved HOST]...
     podcount report --store DIR --rules FILE --from DATE [--to DATE] [--csv]
 
 `sync` fetches new, late and replaced logs into a folder, and with `--recheck` it also mends damaged
 copies. HOST_A_URL and HOST_B_URL name the hosts, and HOST_A_TOKEN and HOST_B_TOKEN are their bearer
 tokens, if they need any. `report` calls nobody. It counts afresh from that folder, so it's as
 current as the last sync, and a change to the rules applies to past days too. Days are in UTC.
+
+The store remembers each host's URL from the first sync that lists that host, which for an older
+store is its next. If a URL then differs by more than its spelling, sync calls neither host, changes
+nothing and exits with 2. `--moved a` or `--moved b`, or both, accepts a host's new URL, which
+replaces the old once its listing arrives. Its stored logs carry on as usual. A URL that's
+remembered for the other host is refused even then.
 
 The exit code is 1 if something couldn't be fetched or a day is incomplete, 2 for a mistake in the
 options, settings or rules, and 3 if the store or the output failed.
@@ -87,6 +93,11 @@ any. That takes the hour's earlier version out of the index. Counting opens only
 the index has, and a report saves nothing. A version's file is removed only if another is current
 and has arrived. *Only tested:* that the clock is read before a host is asked, how the store's files
 are named, and that a report reads the index that sync saved.
+
+**A host's URL.** Sync records, fetches or removes a host's logs only after it has had that host's
+listing and saved the URL that it came from. It saves one only if the store had none for that host,
+or the same one, or `--moved` names the host. *Only tested:* which URLs are the same, how they're
+stored and read back, refusing the other host's URL, and that a refusal stops both hosts.
 
 **Syncing.** If a host's sync gets to its end with no problem, it has found or downloaded the listed
 log of every hour that it recorded. *Only tested:* looking for the local copy, rechecking it, and

@@ -10,6 +10,12 @@ import ./hours { Hour }
 
 pub type HostName = a | b
 
+pub fn HostName.other(self) -> HostName {
+  claim result != self
+
+  if self is :a { :b } else { :a }
+}
+
 const hex_digits = ascii_set("0123456789abcdef")
 
 pub type Checksum = Text
@@ -45,6 +51,28 @@ pub fn open(store: Path, host: HostName) -> Archive {
 
   index = json.decode_saved<Index>(saved) catch cause { fail BadIndex { host, cause } }
   Archive { host, folder, index }
+}
+
+pub data BadAddress { host: HostName }
+
+pub BadAddress is Shown {
+  fn text(self) -> LogLine { "the store's {@host}/address.txt is damaged" }
+}
+
+// The checksum of the address that the host's logs come from, if a sync has listed it. It's kept
+// apart from the index, so that it still protects the logs if that's damaged or removed.
+pub fn remembered_address(store: Path, host: HostName) -> Checksum? {
+  saved = io.read("{store}/{host.name}/address.txt") catch io.Error { reason: :missing, .. } {
+    return none
+  }
+
+  checksum = Checksum.of(saved.utf8_lossy()) else fail BadAddress { host }
+  checksum
+}
+
+pub fn Archive.remember_address(self, checksum: Checksum) {
+  io.make_folders(@folder)
+  io.save("{@folder}/address.txt", checksum)
 }
 
 // Makes these versions the current ones. Other hours keep theirs, since hosts expire old logs.

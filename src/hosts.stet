@@ -1,13 +1,24 @@
 // The two download hosts, which list and serve their hourly logs over HTTP.
+import codec
 import error
 import json { Json }
 import settings
+import sha256
 import url as urls
 import web
-import ./archives { HostName, Version }
+import ./archives { Checksum, HostName, Version }
 import ./hours { Hour }
 
-pub type LogHost { pub readonly name: HostName, api: web.Client }
+pub type LogHost {
+  pub readonly name: HostName,
+  pub readonly address: Checksum,  // only a checksum, since a URL's query may hold a key
+  api: web.Client,
+}
+
+pub table url_variable(host: HostName) -> LogLine {
+  :a => "HOST_A_URL"
+  :b => "HOST_B_URL"
+}
 
 pub fn configured() -> List<LogHost> {
   a = settings.url("HOST_A_URL") else fail error.other("HOST_A_URL isn't set")
@@ -22,8 +33,13 @@ pub fn configured() -> List<LogHost> {
 }
 
 // Where a URL leads, however it's spelled. A host is taken to serve the same logs by http and
-// https.
-data Address { host: Text, unusual_port: u16?, folders: List<List<u8>>, query: List<urls.Param> }
+// https. Stores keep a checksum of its JSON, so any change to that would look like a move.
+data Address is Json {
+  host: Text,
+  unusual_port: u16?,
+  folders: List<List<u8>>,
+  query: List<urls.Param>,
+}
 
 fn address_of(url: Url) -> Address {
   parts = urls.parse(url) else fail error.other("a host's URL isn't valid")
@@ -36,10 +52,15 @@ fn address_of(url: Url) -> Address {
   }
 }
 
+fn Address.checksum(self) -> Checksum {
+  Checksum.of(codec.hex(sha256.sha256(json.encode(self)))) else panic("a SHA-256 has 32 bytes")
+}
+
 fn host_at(name: HostName, url: Url, take auth: web.Auth?) -> LogHost {
   // Every call only reads, so even a 500 is safe to try again.
   retry = web.Retry { statuses: [429, 500, 502, 503, 504] }
-  LogHost { name, api: web.Client { site: web.site(url), auth, timeout: 30s, retry } }
+  api = web.Client { site: web.site(url), auth, timeout: 30s, retry }
+  LogHost { name, address: address_of(url).checksum(), api }
 }
 
 data Page is Json { logs: List<Version>, more: Bool = false }
@@ -70,4 +91,10 @@ pub fn LogHost.list(self) -> List<Version> {
 // Saves the log as `file`, but only if all of it arrives and it's the version that was listed.
 pub fn LogHost.download(self, version: Version, file: Path) {
   @api.download("/logs/{version.hour}.jsonl", file, sha256: version.sha256)
+}
+
+test "an address has the checksum that existing stores remember" {
+  spelled = `{"host":"a.example","unusual_port":8443,"folders":["eA=="],`
+    + `"query":[{"name":"k","value":"1"}]}`
+  expect address_of("https://A.example:8443/x/?k=1").checksum() == codec.hex(sha256.sha256(spelled))
 }

@@ -1,4 +1,4 @@
-// podcount sync --store DIR [--recheck]
+// podcount sync --store DIR [--recheck] [--moved HOST]...
 // podcount report --store DIR --rules FILE --from DATE [--to DATE] [--csv]
 //
 // HOST_A_URL and HOST_B_URL say where the two download hosts keep their logs, and HOST_A_TOKEN and
@@ -23,12 +23,8 @@ data Options {
 }
 
 type Command =
-  | sync(SyncOptions)      // fetch new, late and replaced logs from both hosts
+  | sync(sync.Options)     // fetch new, late and replaced logs from both hosts
   | report(ReportOptions)  // print each day's downloads, from the logs that have been fetched
-
-data SyncOptions {
-  recheck: Bool,  // read every local copy, and fetch the damaged ones again
-}
 
 data ReportOptions {
   rules: cli.File,  // the network's threshold, robots and editions, in JSON
@@ -38,21 +34,26 @@ data ReportOptions {
 } where from <= (to else from), "--to is before --from"
 
 Options is cli.Cli { store as "--store DIR", command as "COMMAND" }
-SyncOptions is cli.Cli
 ReportOptions is cli.Cli { from as "--from DATE", to as "--to DATE" }
 
 const exit_incomplete: u8 = 1
 const exit_bad_setup: u8 = 2
 const exit_io_failed: u8 = 3
 
-fn run_sync(store: Path, options: SyncOptions) -> u8 {
+fn run_sync(store: Path, options: sync.Options) -> u8 {
   log_hosts = hosts.configured() catch e { return io.report(exit_bad_setup, "podcount: {e}") }
   io.make_folders(store)
   _lock = io.lock("{store}/")
 
+  // One wrong URL stops both hosts. Trouble with the store is left to the host's own sync, which
+  // checks again.
+  wrong_urls = log_hosts.filter_map(host => sync.wrong_url(host, store, options) catch _ { none })
+  for wrong in wrong_urls { Log.line("podcount: {wrong}") }
+  if not wrong_urls.is_empty() { return exit_bad_setup }
+
   var exit_code: u8 = 0, summary = ""
   with Http = client.new_pool(quiet: true) {
-    outcomes = tasks.map(log_hosts, host => sync.from_host(host, store, options.recheck))
+    outcomes = tasks.map(log_hosts, host => sync.from_host(host, store, options))
     for at, outcome in outcomes {
       name = log_hosts[at].name
       summary.add("host {name}: {outcome.fetched} fetched, {outcome.unchanged} unchanged\n")

@@ -550,6 +550,105 @@ test "whatever URLs are given, a host's logs come only from its first, or from w
   })
 }
 
+test "a refusal names each variable that's wrong, and --moved" {
+  with_hosts(() => {
+    expect run_command(sync_command).exit_code == 0
+    changed = "podcount: HOST_B_URL has changed, so if that host has moved, run sync --moved b\n"
+    expect sync_from("a", "c", each("", "--moved a"))
+      == CommandResult { exit_code: 2, stderr: changed }
+
+    swapped = """
+      podcount: HOST_A_URL is host b's URL, which --moved can't accept
+      podcount: HOST_B_URL is host a's URL, which --moved can't accept
+
+      """
+    expect sync_from("b", "a", each("", "--moved a --moved b"))
+      == CommandResult { exit_code: 2, stderr: swapped }
+    expect run_command("{sync_command} --moved c").exit_code == 2
+  })
+}
+
+test "a host that has moved keeps its stored logs" {
+  with_hosts(() => {
+    for hour in 10..12 { Peers.publish("a", "2027-02-01T{hour}", "log") }
+    expect run_command(sync_command).exit_code == 0
+    for hour in 11..13 { Peers.publish("c", "2027-02-01T{hour}", "log") }
+    expect sync_from("c", "b", "--moved a").stdout.starts_with("host a: 1 fetched, 1 unchanged")
+    expect sync_from("c", "b", "--recheck").stdout.starts_with("host a: 0 fetched, 3 unchanged")
+    expect run_command(sync_command).exit_code == 2
+  })
+}
+
+test "a URL may be spelled another way, and its key is never printed or stored" {
+  with_hosts(() => {
+    Peers.publish("a", "2027-02-01T10", "log")
+    Peers.publish("a", "2027-02-01T11", "log")
+    Peers.set_trouble("2027-02-01T11", :is_refused)
+    for (ending, exit_code) in [("?key=sesame", 1), ("//?key=%73esame", 1), ("?key=sesame2", 2)] {
+      ran = run_command("HOST_A_URL='{peer_address("a")}{ending}' {sync_command}")
+      expect ran.exit_code == exit_code and not (ran.stdout + ran.stderr).contains("esame")
+    }
+
+    expect stored_files().all((name, contents) => not concat([name, contents]).contains("esame"))
+  })
+}
+
+test "a store from before URLs were remembered takes them from its next sync" {
+  with_hosts(() => {
+    hour = "2027-02-01T10"
+    write_file("store/a/index.json", `{"current":{"` + hour + `":"` + checksum("log") + `"}}`)
+    write_file(stored_path("a", hour, "log"), "log")
+    expect sync_from("c", "b", "--recheck").stdout.starts_with("host a: 0 fetched, 1 unchanged")
+    expect run_command(sync_command).exit_code == 2
+  })
+}
+
+test "a URL is still remembered when its host's index is damaged" {
+  with_hosts(() => {
+    expect run_command(sync_command).exit_code == 0
+    write_file("store/a/index.json", "[")
+    expect sync_from("c", "b").exit_code == 2
+  })
+}
+
+test "a remembered URL that's damaged stops its host's sync, and the other's only if it moves" {
+  with_hosts(() => {
+    expect run_command(sync_command).exit_code == 0
+    [a_log, _, b_log, _] = publish_a_few() else panic("there are four logs")
+    write_file("store/a/address.txt", "")
+    ran = run_command(sync_command)
+    expect ran.exit_code == 3 and ran.stderr.contains("a/address.txt is damaged")
+    expect read_file(a_log) is none and read_file(b_log) == "log"
+
+    files = stored_files()
+    expect sync_from("c", "a", "--moved a --moved b").exit_code == 3
+    expect stored_files() == files
+  })
+}
+
+test "whatever fails in a move, the old URL isn't accepted once the new one has changed the logs" {
+  with_hosts(() => {
+    Peers.publish("a", "2027-02-01T10", "old")
+    Peers.publish("c", "2027-02-01T10", "new")
+    _ = peer_address("c")
+    expect run_command(sync_command).exit_code == 0
+    index = read_file("store/a/index.json")
+    _ = simulate(() => sync_from("c", "b", "--moved a"))
+    if read_file("store/a/index.json") != index { expect run_command(sync_command).exit_code == 2 }
+
+    expect sync_from("c", "b", "--moved a").exit_code == 0
+    expect read_file(stored_path("a", "2027-02-01T10", "new")) == "new"
+  })
+}
+
+test "of two first syncs at once with the URLs either way round, just one is accepted" {
+  with_hosts(() => {
+    pairs = [("a", "b"), ("b", "a")]
+    runs = simulate(only: [], () => tasks.map(pairs, ((a, b)) => sync_from(a, b)))
+    expect runs.map(ran => ran.exit_code).sorted() == [0, 2]
+  })
+}
+
 // ## Failures and races
 
 // Ann's download has been synced, and host a then replaces its log with one that has Bo's.
@@ -646,7 +745,7 @@ test "whatever cuts a download off, none of it stays behind once its log is repl
     expect run_command(sync_command).exit_code == 0
     files = main_host().edit_disk(disk => disk.files.keys())
     expect files.filter(file => file.starts_with("store/a/")).sorted()
-      == [stored_path("a", "2027-02-01T10", "second"), "store/a/index.json"]
+      == [stored_path("a", "2027-02-01T10", "second"), "store/a/address.txt", "store/a/index.json"]
   })
 }
 

@@ -1,11 +1,68 @@
 // Brings the store up to date with one host.
+import cli
 import system
-import ./archives { Archive, Version }
+import ./archives { Archive, HostName, Version }
 import ./hosts { LogHost }
 import ./hours { Hour }
 
 // Each download that times out takes minutes, and there may be thousands to go.
 const max_timeouts_in_a_row = 3
+
+pub data Options {
+  recheck: Bool,               // read every local copy, and fetch the damaged ones again
+  moved: List<HostName> = [],  // accept a new URL for this host
+}
+
+pub Options is cli.Cli { moved as "--moved HOST" }
+
+// Why a host's URL isn't to be used. Its logs would be taken for replacements of the real ones.
+pub type WrongUrl = changed(HostName) | belongs_to_other(HostName)
+
+pub WrongUrl is Shown {
+  fn text(self) -> LogLine {
+    match self {
+      :changed(host) => {
+        "{hosts.url_variable(host)} has changed, so if that host has moved, run sync --moved {host}"
+      }
+      :belongs_to_other(host) => {
+        "{hosts.url_variable(host)} is host {host.other()}'s URL, which --moved can't accept"
+      }
+    }
+  }
+}
+
+// Whether the store was found to have no URL for the host, or this one, or the host has moved.
+spec fn may_have_url(host: LogHost, store: Path, options: Options) -> Bool {
+  any archives.remembered_address(asked, name) returned known {
+    asked == store
+      and name == host.name
+      and (known is none or known == host.address or options.moved.has(name))
+  }
+}
+
+pub fn wrong_url(host: LogHost, store: Path, options: Options) -> WrongUrl? {
+  claim if succeeds and result is none { may_have_url(host, store, options) }
+
+  // A URL that's found to be the other host's is refused, even for a move.
+  claim if succeeds and result is none {
+    every archives.remembered_address(_, name) returned known {
+      name == host.name or known != host.address
+    }
+  }
+
+  own = archives.remembered_address(store, host.name)
+  if own == host.address { return none }
+
+  is_move = own is not none and options.moved.has(host.name)
+  others = archives.remembered_address(store, host.name.other()) catch e {
+    // Trouble with the other host's folder holds up a move, but not a first sync.
+    if is_move { fail e }
+    none
+  }
+
+  if others == host.address { return :belongs_to_other(host.name) }
+  if own is none or is_move { none } else { :changed(host.name) }
+}
 
 pub data Outcome {
   fetched: Int = 0,
@@ -24,26 +81,47 @@ spec fn was_found_or_fetched(version: Version) -> Bool {
 
 // Fetches the logs that are new, late or replaced. With `recheck`, it also reads each local copy,
 // and fetches the damaged ones again.
-pub fn from_host(host: LogHost, store: Path, recheck: Bool) -> Outcome {
+pub fn from_host(host: LogHost, store: Path, options: Options) -> Outcome {
   claim never uses files except [update]
 
   var outcome = Outcome {}
 
   // A failure that got out would cancel the other host's sync.
-  update(host, store, recheck, edit outcome) catch e { outcome.store_problems.push("{e}") }
+  update(host, store, options, edit outcome) catch e { outcome.store_problems.push("{e}") }
   outcome
 }
 
-fn update(host: LogHost, store: Path, recheck: Bool, edit outcome: Outcome) {
+fn update(host: LogHost, store: Path, options: Options, edit outcome: Outcome) {
   // It has no other way to write or remove a file.
   claim never uses files except [
     files.read,
+    Archive.remember_address,
     Archive.note_listed,
     LogHost.download,
     Archive.save_resume_point,
     Archive.remove_replaced,
     Archive.remove_unfinished,
   ]
+
+  // A URL is remembered only if the host may have it, and once its listing has arrived.
+  claim before Archive.remember_address(archive, address) {
+    archive.host == host.name
+      and address == host.address
+      and may_have_url(host, store, options)
+      and LogHost.list returned _
+  }
+
+  // No log is recorded or removed until then, and no other URL is asked for any.
+  claim before Archive.note_listed(archive, _) {
+    archive.host == host.name and Archive.remember_address returned _
+  }
+
+  claim before Archive.remove_replaced(archive) {
+    archive.host == host.name and Archive.remember_address returned _
+  }
+
+  claim before LogHost.list(asked) { asked.address == host.address }
+  claim before LogHost.download(asked, _, _) { asked.address == host.address }
 
   // A replacement is on record before it's fetched, so a failure can't leave the old log counting.
   claim before LogHost.download(_, _, _) { Archive.note_listed returned _ }
@@ -69,6 +147,8 @@ fn update(host: LogHost, store: Path, recheck: Bool, edit outcome: Outcome) {
     }
   }
 
+  if wrong_url(host, store, options) is some(wrong) { fail wrong }
+
   var archive = archives.open(store, host.name)
   asked_at = Clock.now()
   listed = host.list() catch e {
@@ -76,11 +156,13 @@ fn update(host: LogHost, store: Path, recheck: Bool, edit outcome: Outcome) {
     return
   }
 
+  archive.remember_address(host.address)
+
   // A log of an hour that isn't over is only a part, and would make its day look complete.
   finished = listed.filter(version => version.hour.end() <= asked_at)
   archive.note_listed(finished)
-  wanted = if recheck { archive.versions() } else { finished }
-  fetch_missing(host, archive, wanted, recheck, edit outcome)
+  wanted = if options.recheck { archive.versions() } else { finished }
+  fetch_missing(host, archive, wanted, options.recheck, edit outcome)
   archive.remove_replaced()
   archive.remove_unfinished()
 }
