@@ -433,6 +433,15 @@ test "requests that can't be attributed or read are remarked on" {
   })
 }
 
+test "a transfer that's filed after midnight counts on its log's day, which is complete" {
+  with_hosts(() => {
+    publish_quiet_day()
+    late = line("2027-01-31T23", "ann", "/bees.mp3", 0, 100).replace(":30:00Z", ":59:58Z")
+    Peers.publish("a", "2027-02-01T00", late)
+    expect sync_and_report() == CommandResult { stdout: "2027-02-01  1 download\n  bees: 1\n" }
+  })
+}
+
 test "the CSV has every episode on every day, with the day's status" {
   with_hosts(() => {
     publish_quiet_day()
