@@ -139,7 +139,24 @@ table WindowSize | hours: Int {
 
 type Who = ann | bo | robot
 type Tens = Int where 0 <= it <= 12
-data Sent { host: HostName, slot: Slot, who: Who, file: File, start: Tens, size: Tens }
+
+// How far a request's time is from the start of its log's hour. The model takes no notice of it.
+table Filing | offset: Duration {
+  on_time    | 30m
+  just_late  | -2s
+  latest     | -6h
+  earliest   | 65m - 1s
+}
+
+data Sent {
+  host: HostName,
+  slot: Slot,
+  filing: Filing,
+  who: Who,
+  file: File,
+  start: Tens,
+  size: Tens,
+}
 
 fn Slot.written(self) -> Text { "2027-02-0{1 + @hour / 24}T{(@hour % 24).zero_pad(2)}" }
 
@@ -149,7 +166,8 @@ fn logged(sent: [Sent], host: HostName) -> List<(Text, Text)> {
     listener = if one.who is :robot { "ann" } else { one.who.name }
     agent = if one.who is :robot { "ExampleBot" } else { "Player" }
     at = one.slot.written()
-    (at, line(at, listener, one.file.path, one.start * 10, (one.start + one.size) * 10, agent))
+    text = line(at, listener, one.file.path, one.start * 10, (one.start + one.size) * 10, agent)
+    (at, text.replace("{at}:30:00Z", time.format(hour(at).start() + one.filing.offset)))
   })
 }
 

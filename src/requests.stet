@@ -28,14 +28,12 @@ pub type Request =
 
 // Reads a line from the log for `hour`.
 pub fn read_line(text: [u8], hour: Hour, network: Rules) -> Request {
-  // A line is judged only if it's a request's JSON, from within the hour. Any other is unreadable.
+  // A line is judged only if it's a request's JSON, from 6 hours before the hour until 5 minutes
+  // after it. Any other is unreadable.
   claim if json.decode<Line>(text) fails _ { result is :unreadable(_) }
   claim if json.decode<Line>(text) returns line {
-    if line.time.micros().floor_div(3_600_000_000) == hour.number() {
-      result == classify(line, network)
-    } else {
-      result is :unreadable(_)
-    }
+    minute = line.time.micros().floor_div(60_000_000) - hour.number() * 60
+    if -360 <= minute < 65 { result == classify(line, network) } else { result is :unreadable(_) }
   }
 
   line = json.decode<Line>(text) catch e { return :unreadable("{e}") }
