@@ -11,11 +11,6 @@
   merged across hosts, and one person can count twice.
 - **Is a log that leaves a host's listing withdrawn, or just expired?** It's taken to have expired,
   so it still counts. A host withdraws a log by replacing it with an empty one.
-- **Can a host file a request under the wrong hour?** It's taken not to. Such a line is unreadable,
-  and marks its log's day. So a request at 00:00:01 that's in the log for 23:00 is counted nowhere,
-  and the day of its own time can still be shown as complete. The same goes for a transfer that
-  starts at 23:59:58 and is logged when it ends. If the hosts do that, a line could count in its
-  log's hour, or each day could wait for the logs on either side of it.
 - **Should a failed listing mark any day?** It doesn't. Until a sync gets a host's whole listing, a
   log that it has replaced still counts, and its day is shown as complete. Only sync's exit code
   tells. A report could instead say when each host was last listed.

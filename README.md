@@ -54,10 +54,13 @@ See example/rules.json.
 - `GET /logs.json` gives `{"logs": [{"hour": "2026-12-01T00", "sha256": "…"}]}`, oldest first, with
   checksums in lower-case hex. If it adds `"more": true`, the next page is `/logs.json?after=HOUR`.
   A new checksum means that the log was replaced. An hour with no requests needs an empty log.
-- `GET /logs/2026-12-01T00.jsonl` gives a line of JSON for each request, with `time` (RFC 3339, and
-  within that hour), `listener`, `agent`, `method`, `path`, `status`, and the `bytes` that were
-  really sent. A 206 needs the `offset` at which it began. If `bytes` includes HTTP headers,
-  `header_bytes` says how many.
+- `GET /logs/2026-12-01T00.jsonl` gives a line of JSON for each request, with `time` (RFC 3339),
+  `listener`, `agent`, `method`, `path`, `status`, and the `bytes` that were really sent. A 206
+  needs the `offset` at which it began. If `bytes` includes HTTP headers, `header_bytes` says how
+  many.
+- A request belongs to its log's hour, for its day, its window and its remarks. Its `time` may be
+  from 6 hours before that hour begins, up to but not including 5 minutes after it ends. Otherwise
+  the line is unreadable.
 
 ## What's proved and what's tested
 Each part says what's proved, and then where the proof stops. What lies beyond that is only tested.
@@ -76,7 +79,7 @@ or had an unreadable line. A log is passed over only if it wasn't listed, has no
 checksum. A report succeeds only if all of its days are complete. *Only tested:* computing the
 checksum, which hours and reasons the remarks give, and printing the figures and the marks.
 
-**A log's line.** A line is credited exactly when it's from within its log's hour, and is a GET that
+**A log's line.** A line is credited exactly when its time is one that its log may hold, and it's a GET that
 got 200 or 206, with a body, for an edition's path, with a listener token, and not from a robot.
 It's credited to that listener and edition, with its body's bytes from its offset, or from 0 for a
 200. A 206 with no offset, or bytes that end beyond any file, make such a line unreadable.

@@ -424,7 +424,7 @@ test "requests that can't be attributed or read are remarked on" {
     Peers.publish("b", hour, log)
     stdout = """
       2027-02-01  0 downloads  INCOMPLETE
-        ! host b, 2027-02-01T01: 1 line can't be read, first line 5: its time is outside the log's hour
+        ! host b, 2027-02-01T01: 1 line can't be read, first line 5: its time is too far from the log's hour
         ? 1 request with no listener token
         ? 3 requests for paths that aren't in the rules, most often /new\u{fffd}.mp3
 
@@ -439,6 +439,53 @@ test "a transfer that's filed after midnight counts on its log's day, which is c
     late = line("2027-01-31T23", "ann", "/bees.mp3", 0, 100).replace(":30:00Z", ":59:58Z")
     Peers.publish("a", "2027-02-01T00", late)
     expect sync_and_report() == CommandResult { stdout: "2027-02-01  1 download\n  bees: 1\n" }
+  })
+}
+
+// Stores a log of these lines, without a sync.
+fn store_log(host: HostName, hour: Str, lines: [Text]) {
+  sha256 = checksum(lines.join(""))
+  write_file("store/{host}/index.json", `{"current":{"` + hour + `":"` + sha256 + `"}}`)
+  write_file(stored_path(host.name, hour, lines.join("")), lines.join(""))
+}
+
+fn bees_at(time: Str, listener: Str, start: Int = 0, end: Int = 60) -> Text {
+  line("TIME", listener, "/bees.mp3", start, end).replace("TIME:30:00", time)
+}
+
+test "a request that's filed before its own midnight counts, and is remarked on, on its log's day" {
+  with_hosts(() => {
+    lines = [bees_at("2027-02-02T00:00:01", "ann"), bees_at("2027-02-02T00:00:02", "-")]
+    store_log(:b, "2027-02-01T23", lines)
+    stdout = """
+      2027-02-01  1 download  INCOMPLETE
+        bees: 1
+        ! host a, 2027-02-01T00 to 2027-02-01T23: no log was listed
+        ! host b, 2027-02-01T00 to 2027-02-01T22: no log was listed
+        ? 1 request with no listener token
+      2027-02-02  0 downloads  INCOMPLETE
+        ! host a, 2027-02-02T00 to 2027-02-02T23: no log was listed
+        ! host b, 2027-02-02T00 to 2027-02-02T23: no log was listed
+
+      """
+    expect run_command("{report_command} --to 2027-02-02") == CommandResult { exit_code: 1, stdout }
+  })
+}
+
+test "a request is in the window of its log's hour" {
+  with_hosts(() => {
+    write_file("rules.json", rules_json.replace(": 24", ": 1"))
+    store_log(:a, "2027-02-01T06", [
+      bees_at("2027-02-01T05:59:50", "ann", 0, 30),
+      bees_at("2027-02-01T05:30:00", "bo"),
+    ])
+    store_log(:b, "2027-02-01T06", [
+      bees_at("2027-02-01T06:10:00", "ann", 30, 60),
+      bees_at("2027-02-01T06:30:00", "bo"),
+      bees_at("2027-02-01T07:00:00", "cy"),
+    ])
+    stdout = run_command(report_command).stdout
+    expect stdout.starts_with("2027-02-01  3 downloads") and not stdout.contains("can't be read")
   })
 }
 
@@ -604,9 +651,7 @@ test "a URL may be spelled another way, and its key is never printed or stored" 
 
 test "a store from before URLs were remembered takes them from its next sync" {
   with_hosts(() => {
-    hour = "2027-02-01T10"
-    write_file("store/a/index.json", `{"current":{"` + hour + `":"` + checksum("log") + `"}}`)
-    write_file(stored_path("a", hour, "log"), "log")
+    store_log(:a, "2027-02-01T10", ["log"])
     expect sync_from("c", "b", "--recheck").stdout.starts_with("host a: 0 fetched, 1 unchanged")
     expect run_command(sync_command).exit_code == 2
   })

@@ -4,6 +4,10 @@ import ./hours { Hour }
 import ./rules { Rules }
 import ./spans { Span }
 
+// A host may log a long transfer when it ends, under the time at which it began.
+const max_before_hour = 6h
+const max_after_hour = 5m
+
 data Line is Json {
   time: Moment,
   listener: Text?,
@@ -26,7 +30,7 @@ pub type Request =
   | unknown_path(Text)  // perhaps an edition that the rules lack
   | unreadable(Text)
 
-// Reads a line from the log for `hour`.
+// Reads a line from the log for `hour`. The request belongs to that hour, whatever its own time.
 pub fn read_line(text: [u8], hour: Hour, network: Rules) -> Request {
   // A line is judged only if it's a request's JSON, from 6 hours before the hour until 5 minutes
   // after it. Any other is unreadable.
@@ -37,8 +41,8 @@ pub fn read_line(text: [u8], hour: Hour, network: Rules) -> Request {
   }
 
   line = json.decode<Line>(text) catch e { return :unreadable("{e}") }
-  if not hour.start() <= line.time < hour.end() {
-    return :unreadable("its time is outside the log's hour")
+  if not hour.start() - max_before_hour <= line.time < hour.end() + max_after_hour {
+    return :unreadable("its time is too far from the log's hour")
   }
 
   classify(line, network)

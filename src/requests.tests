@@ -42,8 +42,14 @@ test "a path that the rules don't know is named" {
   expect read_changed("/bees.mp3", "/new.mp3?id=7") == :unknown_path("/new.mp3")
 }
 
+test "a line's time may be from 6 hours before its log's hour until 5 minutes after it" {
+  expect read_changed("09:30:00", each("03:00:00", "08:59:59", "10:00:00", "10:04:59.999999"))
+    == delivery(20, 50)
+  expect read_changed("09:30:00", each("02:59:59.999999", "10:05:00"))
+    == :unreadable("its time is too far from the log's hour")
+}
+
 test "a line that can't be trusted is unreadable" {
-  expect read_changed("09:30:00", each("08:59:59", "10:00:00")) is :unreadable(_)
   expect read_changed(`"offset":20,`, "") is :unreadable(_)
   expect read_changed(`"bytes":30`, `"bytes":30,"header_bytes":31`) is :unreadable(_)
   expect read_changed(`"bytes":30`, "\"bytes\":{each(-1, 1 << 56, 1 << 62)}") is :unreadable(_)
