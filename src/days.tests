@@ -112,6 +112,12 @@ test "unreadable lines mark their day, and the log's other lines still count" {
   expect days[0].gaps is [Gap { flaw: :unreadable(BadLines { count: 2, first_number: 2, .. }), .. }]
 }
 
+test "a 304 whose bytes are null doesn't mark its day" {
+  (at, text) = bees("2027-02-01T05", 0, 100)
+  unchanged = text.replace("206", "304").replace(`"bytes":400`, `"bytes":null`)
+  expect counted([archive(:a, [(at, unchanged)])], 24)[0].is_complete()
+}
+
 // ## A slow model
 
 // There are few choices of each thing, so that requests often meet.

@@ -65,3 +65,8 @@ test "no damage to a line causes a panic" (position: u8, byte: u8) {
   line[Int(position) % good_line.size] = byte
   _ = read_line(line, hour("2027-03-01T09"), network())
 }
+
+test "a caller whose agent has a Latin-1 byte counts" {
+  line = good_line.bytes.replace("Player", concat(["Caf", [0xE9]]))
+  expect read_line(line, hour("2027-03-01T09"), network()) == delivery(20, 50)
+}
