@@ -70,3 +70,68 @@ test "a caller whose agent has a Latin-1 byte counts" {
   line = good_line.bytes.replace("Player", concat(["Caf", [0xE9]]))
   expect read_line(line, hour("2027-03-01T09"), network()) == delivery(20, 50)
 }
+
+// ## Lines with junk in them
+
+type Effect = harmless | spoils | rules_out
+
+// What a field may hold in place of its good value. A ~ stands for the Latin-1 byte E9.
+table Oddity      | field: Str     | value: Str                    | effect: Effect {
+  not_modified    | "status"       | "304"                         | :rules_out
+  float_error     | "status"       | "404.0"                       | :rules_out
+  huge_status     | "status"       | "99999999999999999999"        | :rules_out
+  float_success   | "status"       | "206.0"                       | :harmless
+  fraction        | "status"       | "404.5"                       | :spoils
+  quoted_status   | "status"       | `"404"`                       | :spoils
+  null_status     | "status"       | "null"                        | :spoils
+  head            | "method"       | `"HEAD"`                      | :rules_out
+  latin_method    | "method"       | `"GET~"`                      | :rules_out
+  escaped_get     | "method"       | `"G\u0045T"`                  | :harmless
+  null_method     | "method"       | "null"                        | :spoils
+  number_method   | "method"       | "1"                           | :spoils
+  robot           | "agent"        | `"~ examplebot/2"`            | :rules_out
+  latin_agent     | "agent"        | `"Caf~"`                      | :harmless
+  null_agent      | "agent"        | "null"                        | :harmless
+  listed_robot    | "agent"        | `["ExampleBot"]`              | :spoils
+  latin_listener  | "listener"     | `"ann~"`                      | :spoils
+  number_listener | "listener"     | "7"                           | :spoils
+  latin_query     | "path"         | `"/bees.mp3?~"`               | :harmless
+  null_path       | "path"         | "null"                        | :spoils
+  far_time        | "time"         | `"2026-11-20T00:00:00Z"`      | :spoils
+  latin_time      | "time"         | `"~"`                         | :spoils
+  null_bytes      | "bytes"        | "null"                        | :spoils
+  null_offset     | "offset"       | "null"                        | :spoils
+  negative_offset | "offset"       | "-1"                          | :spoils
+  null_headers    | "header_bytes" | "null"                        | :harmless
+  long_headers    | "header_bytes" | "31"                          | :spoils
+  inner_status    | "~"            | `{"status":404,"status":"~"}` | :harmless
+}
+
+fn read_latin(text: Str) -> Request {
+  read_line(text.bytes.replace("~", [0xE9]), hour("2027-03-01T09"), network())
+}
+
+type Oddities = List<Oddity> where it.size <= 4
+
+test "junk marks a day unless the line's status, method or agent rules it out" (more: Oddities) {
+  var values = Map<Text, Text>(), effects = Map<Text, Effect>()
+  for member in json.parse(good_line).root().entries() { values[member.name] = member.value.json() }
+  for oddity in more + [each(Oddity.all)] {
+    values[oddity.field] = oddity.value
+    effects[oddity.field] = oddity.effect
+  }
+
+  text = "\{" + values.map((field, value) => "\"{field}\":{value}").join(",") + "\}"
+  if effects.values().has(:rules_out) {
+    expect read_latin(text) == :excluded
+  } else if effects.values().has(:spoils) {
+    expect read_latin(text) is :unreadable(_)
+  } else {
+    expect read_latin(text) == delivery(20, 50)
+  }
+
+  // What isn't a JSON object shows nothing.
+  for broken in [text.trim_suffix("\}"), "[{text}]", "{text}~"] {
+    expect read_latin(broken) is :unreadable(_)
+  }
+}
