@@ -18,9 +18,6 @@
   that sends a byte every few seconds holds it up for as long as it likes, and one that answers 503
   costs about 5 s for each log. Reports wait meanwhile. A limit on each download would end the
   first, but could shut out a large log on a slow line.
-- **Should a malformed line mark its day even if it couldn't have counted?** It does, as with a 304
-  whose `bytes` is null, or a robot's agent that isn't UTF-8. If a host copies such bytes from its
-  callers, any of them can mark a day. Such lines could be skipped instead.
 
 ## Rules that must always hold
 1. An episode counts when enough audio of one edition reached one listener, and only then.
@@ -31,6 +28,8 @@
 6. A day is never shown as complete while a log that could change its count is missing.
 7. Once the store knows a host's URL, no other address adds to, replaces or removes that host's
    logs, unless the user said that it moved.
+8. A line that can't be read always marks its day, unless its status, method or agent shows that it
+   couldn't have counted.
 
 ## Other rules
 - A download belongs to the day on which it reached the threshold.
@@ -58,4 +57,6 @@
 - A listener token that's missing, blank or "-" is no token. Such requests, and those for unknown
   paths, don't make a day incomplete.
 - A log's readable lines count even if others are unreadable. Blank lines are skipped.
+- A status of 404.0 is a whole number, and "404" isn't. A line that repeats its status, method or
+  agent is skipped for that field only if each of the values would have it skipped.
 - A sync waits for other runs on the same store, and a report waits for a sync.

@@ -57,10 +57,15 @@ See example/rules.json.
 - `GET /logs/2026-12-01T00.jsonl` gives a line of JSON for each request, with `time` (RFC 3339),
   `listener`, `agent`, `method`, `path`, `status`, and the `bytes` that were really sent. A 206
   needs the `offset` at which it began. If `bytes` includes HTTP headers, `header_bytes` says how
-  many.
+  many, and null means 0.
 - A request belongs to its log's hour, for its day, its window and its remarks. Its `time` may be
   from 6 hours before that hour begins, up to but not including 5 minutes after it ends. Otherwise
   the line is unreadable.
+- A line that's a JSON object is skipped without remark, whatever else it holds, if its `status` is
+  a whole number other than 200 and 206, its `method` is a string other than `GET`, or its `agent`
+  is a known robot's. Any other malformed line is unreadable, and marks its day.
+- Bytes that aren't UTF-8 inside a string are read as U+FFFD, but in `listener` they make the line
+  unreadable. Logs aren't compressed.
 
 ## What's proved and what's tested
 Each part says what's proved, and then where the proof stops. What lies beyond that is only tested.
@@ -79,11 +84,14 @@ or had an unreadable line. A log is passed over only if it wasn't listed, has no
 checksum. A report succeeds only if all of its days are complete. *Only tested:* computing the
 checksum, which hours and reasons the remarks give, and printing the figures and the marks.
 
-**A log's line.** A line is credited exactly when its time is one that its log may hold, and it's a GET that
-got 200 or 206, with a body, for an edition's path, with a listener token, and not from a robot.
-It's credited to that listener and edition, with its body's bytes from its offset, or from 0 for a
-200. A 206 with no offset, or bytes that end beyond any file, make such a line unreadable.
-*Only tested:* the names and formats of a line's fields, and telling covers from unknown paths.
+**A log's line.** A line that decodes is credited exactly when its time is one that its log may
+hold, and it's a GET that got 200 or 206, with a body, for an edition's path, with a listener token,
+and not from a robot. It's credited to that listener and edition, with its body's bytes from its
+offset, or from 0 for a 200. A 206 with no offset, or bytes that end beyond any file, make such a
+line unreadable. A line that doesn't decode, or whose time is too far off, is never credited, and is
+unreadable unless it's found to be one to skip. *Only tested:* finding that from its status, method
+and agent, the names and formats of a line's fields, bytes that aren't UTF-8, and telling covers
+from unknown paths.
 
 **The rules.** Each edition has the episode, path and audio of its entry in the rules file. It needs
 the fewest bytes that meet the threshold for that audio and length: at least one, and at most all.

@@ -118,6 +118,14 @@ test "a 304 whose bytes are null doesn't mark its day" {
   expect counted([archive(:a, [(at, unchanged)])], 24)[0].is_complete()
 }
 
+test "a robot's unreadable line marks its day once the rules no longer name that robot" {
+  text = line("2026-11-20T00", "ann", "/bees.mp3", 0, 100, agent: "ExampleBot/2")
+  sources = [archive(:a, [("2027-02-01T05", text)])]
+  expect counted(sources, 24)[0].is_complete()
+  network = rules.parse(rules_json.replace("ExampleBot", "curl"))
+  expect not count(sources, network, february(1), february(1))[0].is_complete()
+}
+
 // ## A slow model
 
 // There are few choices of each thing, so that requests often meet.

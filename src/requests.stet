@@ -15,10 +15,10 @@ data Line is Json {
   method: Text,
   path: Text,
   status: Int,
-  offset: Size?,           // where in the file a 206 response began
-  bytes: Size,             // what was really sent, which may be less than was asked for
-  header_bytes: Size = 0,  // how many of those were HTTP headers
-} where header_bytes <= bytes, "header_bytes is more than bytes"
+  offset: Size?,        // where in the file a 206 response began
+  bytes: Size,          // what was really sent, which may be less than was asked for
+  header_bytes: Size?,  // how many of those were HTTP headers
+} where (header_bytes else 0) <= bytes, "header_bytes is more than bytes"
 
 // `edition` is a position in the rules' list.
 pub data Delivery { listener: Text, edition: Size, span: Span }
@@ -33,26 +33,76 @@ pub type Request =
 // Reads a line from the log for `hour`. The request belongs to that hour, whatever its own time.
 pub fn read_line(text: [u8], hour: Hour, network: Rules) -> Request {
   // A line is judged only if it's a request's JSON, from 6 hours before the hour until 5 minutes
-  // after it. Any other is unreadable.
-  claim if json.decode<Line>(text) fails _ { result is :unreadable(_) }
-  claim if json.decode<Line>(text) returns line {
-    minute = line.time.micros().floor_div(60_000_000) - hour.number() * 60
-    if -360 <= minute < 65 { result == classify(line, network) } else { result is :unreadable(_) }
+  // after it. Any other is unreadable, unless it shows that it couldn't have counted.
+  spec is_set_aside = if is_ruled_out(text, network) {
+    result is :excluded
+  } else {
+    result is :unreadable(_)
   }
 
-  line = json.decode<Line>(text) catch e { return :unreadable("{e}") }
+  claim if decode(text) fails _ { is_set_aside }
+  claim if decode(text) returns line {
+    minute = line.time.micros().floor_div(60_000_000) - hour.number() * 60
+    if -360 <= minute < 65 { result == classify(line, network) } else { is_set_aside }
+  }
+
+  line = decode(text) catch e { return set_aside(text, "{e}", network) }
   if not hour.start() - max_before_hour <= line.time < hour.end() + max_after_hour {
-    return :unreadable("its time is too far from the log's hour")
+    return set_aside(text, "its time is too far from the log's hour", network)
   }
 
   classify(line, network)
+}
+
+// Bytes that aren't UTF-8 are read as U+FFFD, but not in a token, where that could merge listeners.
+fn decode(text: [u8]) -> Line {
+  claim if json.decode<Line>(text) returns line { succeeds and result == line }
+
+  json.decode<Line>(text) catch e {
+    if text.utf8() is not none { fail e }
+    line = json.decode<Line>(text.utf8_lossy()) catch json.Error { cause: :not_json, .. } { fail e }
+
+    // The token has such bytes if it changes when they're read as ? instead.
+    marked = text.replace("\u{fffd}", `\ufffd`).utf8_lossy().replace("\u{fffd}", "?")
+    if line.listener != json.decode<Line>(marked).listener { fail e }
+    line
+  }
+}
+
+fn set_aside(text: [u8], reason: Str, network: Rules) -> Request {
+  if is_ruled_out(text, network) { :excluded } else { :unreadable(reason) }
+}
+
+// Whether the line is a JSON object whose status, method or agent shows that it couldn't have
+// counted, whatever else it holds.
+fn is_ruled_out(text: [u8], network: Rules) -> Bool {
+  lenient = json.Options { allow_duplicates: true, keep_deeper_raw: true }
+  line = json.parse_with(text.utf8_lossy(), lenient) catch _ { return false }
+  fields = (line.root().as_object() else return false).list()
+  says(fields, "status", value => value is :number(status) and is_other_status(status))
+    or says(fields, "method", value => value is :text(method) and method != "GET")
+    or says(fields, "agent", value => value is :text(agent) and network.is_robot(agent))
+}
+
+// A field that's repeated says something only if all of its values do.
+fn says(fields: [json.Member], name: Str, test: fn(json.Value) -> Bool) -> Bool {
+  named = fields.filter(field => field.name == name)
+  not named.is_empty() and named.all(field => test(field.value.value()))
+}
+
+// A whole number may be written as 404.0, or be too large for an Int.
+fn is_other_status(number: Str) -> Bool {
+  number.to_float() is some(status)
+    and status == status.floor()
+    and status != 200.0
+    and status != 206.0
 }
 
 // Whether the line's body is part of a file, and went to someone who isn't known as a robot.
 spec fn Line.sent_file_to_person(self, network: Rules) -> Bool {
   @method == "GET"
     and (@status == 200 or @status == 206)
-    and @bytes > @header_bytes
+    and @bytes > (@header_bytes else 0)
     and not network.is_robot(@agent else "")
 }
 
@@ -69,7 +119,7 @@ spec fn Line.delivers(self, delivery: Delivery, network: Rules) -> Bool {
     and @has_token()
     and @listener == delivery.listener
     and (if @status == 200 { delivery.span.start == 0 } else { @offset == delivery.span.start })
-    and delivery.span.end - delivery.span.start == @bytes - @header_bytes
+    and delivery.span.end - delivery.span.start == @bytes - (@header_bytes else 0)
 }
 
 fn classify(line: Line, network: Rules) -> Request {
@@ -77,7 +127,7 @@ fn classify(line: Line, network: Rules) -> Request {
   claim if result is :delivery(delivery) {
     not network.is_robot(line.agent else "")
       and line.listener == delivery.listener
-      and delivery.span.end - delivery.span.start == line.bytes - line.header_bytes
+      and delivery.span.end - delivery.span.start == line.bytes - (line.header_bytes else 0)
   }
 
   // A line is credited with what it delivered, and with nothing else.
@@ -93,7 +143,7 @@ fn classify(line: Line, network: Rules) -> Request {
   // A request that sent no file to a person never marks its day, and gets no remark.
   claim if not line.sent_file_to_person(network) { result is :excluded }
 
-  body_bytes = line.bytes - line.header_bytes
+  body_bytes = line.bytes - (line.header_bytes else 0)
   if line.method != "GET" or line.status is not 200 | 206 or body_bytes == 0 { return :excluded }
   if network.is_robot(line.agent else "") { return :excluded }
 

@@ -135,3 +135,40 @@ test "junk marks a day unless the line's status, method or agent rules it out" (
     expect read_latin(broken) is :unreadable(_)
   }
 }
+
+test "a token may have a real U+FFFD, but no byte that would only be read as one" {
+  written = each("\u{fffd}", `\ufffd`)
+  line = good_line.replace("Player", "Caf~")
+  expect read_latin(line.replace("ann", written))
+    is :delivery(Delivery { listener: "\u{fffd}", .. })
+  expect read_latin(line.replace("ann", "{written}~")) == :unreadable("must be JSON in UTF-8")
+}
+
+test "any bytes beyond ASCII may be in an agent, and any that are UTF-8 in a token" (
+  drawn: List<u8>,
+) {
+  bytes = drawn.map(byte => byte | 0x80)
+  (at, rules) = (hour("2027-03-01T09"), network())
+  expect read_line(good_line.bytes.replace("/1", bytes), at, rules) == delivery(20, 50)
+  in_token = read_line(good_line.bytes.replace("nn", bytes), at, rules)
+  expect (in_token is :delivery(_)) == (bytes.utf8() is not none)
+  expect in_token is :delivery(_) | :unreadable(_)
+}
+
+test "a path that isn't UTF-8 is named with U+FFFD" {
+  expect read_latin(good_line.replace("bees", "caf~")) == :unknown_path("/caf\u{fffd}.mp3")
+}
+
+test "one field is enough to rule a line out, unless it's repeated with a value that doesn't" {
+  deep = `{"status":404,"x":` + "[".repeat(500) + "]".repeat(500) + "\}"
+  for text in [
+    `{"method":"HEAD"}`,
+    `{"status":404,"status":304}`,
+    `{"status":404,"x":1,"x":2}`,
+    deep,
+  ] {
+    expect read_latin(text) == :excluded
+  }
+
+  expect read_changed("206", each(`206,"status":404`, `404,"status":206`)) is :unreadable(_)
+}
