@@ -1,5 +1,8 @@
 // Both download hosts, for the tests that run the whole command.
 import json
+import net
+import streams
+import tasks
 import server/scenarios { FakeResponse, PeerRequest, Peers }
 import ./samples { checksum }
 
@@ -78,6 +81,32 @@ pub FakeHosts is Peers {
       ["GET", "logs.json"] => FakeResponse { body: @page(request.peer, after) }
       ["GET", "logs", name] => @download(request.peer, name.trim_suffix(".jsonl"))
       else => FakeResponse { status: 404 }
+    }
+  }
+}
+
+pub const trickling_url = "http://127.0.0.1:9000"
+
+// A host that lists one log, and sends a byte of it every two seconds for an hour. A peer can't,
+// since it sends a body in just a few pieces.
+pub fn serve_trickle() {
+  listener = net.listen("127.0.0.1", 9000) catch _ { panic("the port is free") }
+  tasks.workers(() => listener.next_client(), client => trickle(client) catch _ {})
+}
+
+fn trickle(client: net.Conn) {
+  log = "x".repeat(1800)
+  var request = streams.LineReader.new(1000)
+  while client.next_line(edit request) {
+    if request.line().starts_with("GET /logs.json") {
+      page = `{"logs":[{"hour":"2027-02-01T10","sha256":"` + checksum(log) + `"}]}`
+      client.add("HTTP/1.1 200 OK\r\ncontent-length: {page.size}\r\n\r\n{page}")
+    } else if request.line().starts_with("GET ") {
+      client.add("HTTP/1.1 200 OK\r\ncontent-length: {log.size}\r\n\r\n")
+      for byte in log.bytes {
+        if tasks.sleep(2s) is not :woke { return }
+        client.add([byte])
+      }
     }
   }
 }

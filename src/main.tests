@@ -201,6 +201,31 @@ test "only timeouts in a row make sync give up on a host" {
   })
 }
 
+test "a host that trickles a log holds up sync, and so a report, for just ten minutes" {
+  variables: [Str] = [
+    "HOST_A_URL={fake_hosts.trickling_url}",
+    "HOST_B_URL={peer_address("b")}",
+    "HOST_B_TOKEN=token-b",
+  ]
+  scenarios.run(
+    main,
+    autostart: false,
+    settings: variables,
+    beside: fake_hosts.serve_trickle,
+    () => {
+      write_file("rules.json", rules_json)
+      began = Clock.now()
+      syncing = start_command(sync_command)
+      wait(90s)
+      reporting = start_command(report_command)
+      expect syncing.wait_for_exit(2h) == 1 and reporting.wait_for_exit(1s) == 1
+      expect 10m <= Clock.now() - began < 10m + 5s
+      expect syncing.stderr().contains("host a: can't fetch 2027-02-01T10")
+      expect reporting.stdout().contains("2027-02-01T10: the latest version hasn't been fetched")
+    },
+  )
+}
+
 test "--recheck mends a damaged copy, and fetches no other" {
   with_hosts(() => {
     for hour in 10..12 { Peers.publish("a", "2027-02-01T{hour}", "whole") }
