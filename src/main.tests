@@ -226,6 +226,41 @@ test "a host that trickles a log holds up sync, and so a report, for just ten mi
   )
 }
 
+// Each of these makes a download take at least 25 s.
+type Slowness = trickles | starts_late | stalls | fails_slowly | asks_for_a_wait
+type LogTimeout = Int where 1 <= it <= 24
+
+fn Slowness.behavior(self) -> Behavior {
+  path = "/logs/"
+  match self {
+    :trickles => Behavior { path, send_duration: 25s }
+    :starts_late => Behavior { path, delay: 25s }
+    :stalls => Behavior { path, response: :stall }
+    :fails_slowly => Behavior { path, response: :status(503), delay: 7s }
+    :asks_for_a_wait => Behavior { path, response: :status(429), headers: [("retry-after", "9")] }
+  }
+}
+
+test "however a host is slow, it gets --log-timeout for each of three logs, and no more" (
+  seconds: LogTimeout,
+) {
+  with_hosts(() => {
+    for hour in 10..15 { Peers.publish("a", "2027-02-01T{hour}", "log".repeat(10)) }
+    Peers.publish("b", "2027-02-01T10", "log")
+    set_peer_behavior("a", each(Slowness.all).behavior())
+    began = Clock.now()
+    ran = run_command("{sync_command} --log-timeout {seconds}")
+    expect ran.exit_code == 1 and ran.stdout.contains("host b: 1 fetched")
+    expect 3s * seconds <= Clock.now() - began < 3s * seconds + 1s
+    expect ran.stderr.count("can't fetch") == 3 and ran.stderr.contains("left for the next sync")
+    expect stored_files().keys().filter(file => file.starts_with("store/a/")).sorted()
+      == ["store/a/address.txt", "store/a/index.json", "store/a/resume.txt"]
+
+    set_peer_behavior("a", Behavior { path: "/logs/" })
+    expect run_command(sync_command).stdout.starts_with("host a: 5 fetched")
+  })
+}
+
 test "--recheck mends a damaged copy, and fetches no other" {
   with_hosts(() => {
     for hour in 10..12 { Peers.publish("a", "2027-02-01T{hour}", "whole") }
