@@ -14,10 +14,6 @@
 - **Should a failed listing mark any day?** It doesn't. Until a sync gets a host's whole listing, a
   log that it has replaced still counts, and its day is shown as complete. Only sync's exit code
   tells. A report could instead say when each host was last listed.
-- **How long may a sync take?** There's no limit, since the spec gives no size for a log. A host
-  that sends a byte every few seconds holds it up for as long as it likes, and one that answers 503
-  costs about 5 s for each log. Reports wait meanwhile. A limit on each download would end the
-  first, but could shut out a large log on a slow line.
 
 ## Rules that must always hold
 1. An episode counts when enough audio of one edition reached one listener, and only then.

@@ -3,7 +3,7 @@
 Counts podcast downloads from the request logs of two download hosts. It pieces partial transfers
 together, and counts an episode only when enough of its audio reached one listener.
 
-    podcount sync --store DIR [--recheck] [--moved HOST]...
+    podcount sync --store DIR [--recheck] [--moved HOST]... [--log-timeout SECONDS]
     podcount report --store DIR --rules FILE --from DATE [--to DATE] [--csv]
 
 `sync` fetches new, late and replaced logs into a folder, and with `--recheck` it also mends damaged
@@ -16,6 +16,11 @@ store is its next. If a URL then differs by more than its spelling, sync calls n
 nothing and exits with 2. `--moved a` or `--moved b`, or both, accepts a host's new URL, which
 replaces the old once its listing arrives. Its stored logs carry on as usual. A URL that's
 remembered for the other host is refused even then.
+
+`--log-timeout` limits each log's whole download, retries included. It's a whole number of seconds,
+at least 1, and 600 by default. A log that runs over has timed out, as has one whose host falls
+silent for 30 s on each of four tries. Sync names it and exits with 1, and its day is incomplete.
+After three in a row, the rest of that host's logs are left for the next sync.
 
 The exit code is 1 if something couldn't be fetched or a day is incomplete, 2 for a mistake in the
 options, settings or rules, and 3 if the store or the output failed.

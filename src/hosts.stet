@@ -4,6 +4,7 @@ import error
 import json { Json }
 import settings
 import sha256
+import tasks
 import url as urls
 import web
 import ./archives { Checksum, HostName, Version }
@@ -88,9 +89,18 @@ pub fn LogHost.list(self) -> List<Version> {
   }
 }
 
-// Saves the log as `file`, but only if all of it arrives and it's the version that was listed.
-pub fn LogHost.download(self, version: Version, file: Path) {
-  @api.download("/logs/{version.hour}.jsonl", file, sha256: version.sha256)
+// Saves the log as `file`, but only if all of it arrives in time, retries included, and it's the
+// version that was listed.
+pub fn LogHost.download(self, version: Version, file: Path, time_limit: Duration) {
+  // Under a deadline, the client would give up early on a retry that couldn't fit, and that
+  // wouldn't count as a timeout. So it's canceled instead.
+  tasks.cancel_when(
+    () => @api.download("/logs/{version.hour}.jsonl", file, sha256: version.sha256) catch e {
+      if not tasks.is_canceled() { fail e }
+      fail error.failed("it timed out, after all that --log-timeout allows", :timed_out, :peer)
+    },
+    () => { _ = tasks.sleep(time_limit) },
+  )
 }
 
 test "an address has the checksum that existing stores remember" {

@@ -1,4 +1,4 @@
-// podcount sync --store DIR [--recheck] [--moved HOST]...
+// podcount sync --store DIR [--recheck] [--moved HOST]... [--log-timeout SECONDS]
 // podcount report --store DIR --rules FILE --from DATE [--to DATE] [--csv]
 //
 // HOST_A_URL and HOST_B_URL say where the two download hosts keep their logs, and HOST_A_TOKEN and

@@ -261,6 +261,19 @@ test "however a host is slow, it gets --log-timeout for each of three logs, and 
   })
 }
 
+test "each log has the whole of --log-timeout, which is a whole number of at least 1" {
+  with_hosts(() => {
+    for hour in 10..13 { Peers.publish("a", "2027-02-01T{hour}", "log".repeat(10)) }
+    set_peer_behavior("a", Behavior { path: "/logs/", send_duration: 9s })
+    for refused in ["0", "-1", "1.5", "10s"] {
+      expect run_command("{sync_command} --log-timeout {refused}").exit_code == 2
+    }
+
+    ran = run_command("{sync_command} --log-timeout {each(10, Int.max_value())}")
+    expect ran.exit_code == 0 and ran.stdout.starts_with("host a: 3 fetched")
+  })
+}
+
 test "--recheck mends a damaged copy, and fetches no other" {
   with_hosts(() => {
     for hour in 10..12 { Peers.publish("a", "2027-02-01T{hour}", "whole") }

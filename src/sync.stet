@@ -8,12 +8,17 @@ import ./hours { Hour }
 // Each download that times out takes minutes, and there may be thousands to go.
 const max_timeouts_in_a_row = 3
 
+pub type Seconds = Int where it >= 1
+
 pub data Options {
   recheck: Bool,               // read every local copy, and fetch the damaged ones again
   moved: List<HostName> = [],  // accept a new URL for this host
+  log_timeout: Seconds = 600,  // the time that each log's download may take, retries included
 }
 
-pub Options is cli.Cli { moved as "--moved HOST" }
+pub Options is cli.Cli {
+  moved as "--moved HOST", log_timeout as "--log-timeout SECONDS"
+}
 
 // Why a host's URL isn't to be used. Its logs would be taken for replacements of the real ones.
 pub type WrongUrl = changed(HostName) | belongs_to_other(HostName)
@@ -76,7 +81,7 @@ spec fn Outcome.has_problems(self) -> Bool {
 }
 
 spec fn was_found_or_fetched(version: Version) -> Bool {
-  is_in_place(_, version, _) returned true or LogHost.download(_, version, _) returned _
+  is_in_place(_, version, _) returned true or LogHost.download(_, version, _, _) returned _
 }
 
 // Fetches the logs that are new, late or replaced. With `recheck`, it also reads each local copy,
@@ -121,10 +126,10 @@ fn update(host: LogHost, store: Path, options: Options, edit outcome: Outcome) {
   }
 
   claim before LogHost.list(asked) { asked.address == host.address }
-  claim before LogHost.download(asked, _, _) { asked.address == host.address }
+  claim before LogHost.download(asked, _, _, _) { asked.address == host.address }
 
   // A replacement is on record before it's fetched, so a failure can't leave the old log counting.
-  claim before LogHost.download(_, _, _) { Archive.note_listed returned _ }
+  claim before LogHost.download(_, _, _, _) { Archive.note_listed returned _ }
 
   // What goes on record is each listed log whose hour the clock says is over, and no other.
   claim before Archive.note_listed(_, noted) {
@@ -162,7 +167,7 @@ fn update(host: LogHost, store: Path, options: Options, edit outcome: Outcome) {
   finished = listed.filter(version => version.hour.end() <= asked_at)
   archive.note_listed(finished)
   wanted = if options.recheck { archive.versions() } else { finished }
-  fetch_missing(host, archive, wanted, options.recheck, edit outcome)
+  fetch_missing(host, archive, wanted, options, edit outcome)
   archive.remove_replaced()
   archive.remove_unfinished()
 }
@@ -171,7 +176,7 @@ fn fetch_missing(
   host: LogHost,
   archive: Archive,
   versions: [Version],
-  recheck: Bool,
+  options: Options,
   edit outcome: Outcome,
 ) {
   // No log is passed over in silence.
@@ -183,9 +188,10 @@ fn fetch_missing(
   resume_point = archive.resume_point()
   in_turn = versions.sorted_by(version => resume_point is some(hour) and version.hour < hour)
 
+  time_limit = Duration.from_seconds(options.log_timeout)
   var timeouts = 0, first_left_out: Hour? = none
   for version in in_turn {
-    is_unchanged = is_in_place(archive, version, recheck) catch e {
+    is_unchanged = is_in_place(archive, version, options.recheck) catch e {
       outcome.store_problems.push("{e}")
       continue
     }
@@ -200,7 +206,7 @@ fn fetch_missing(
       continue
     }
 
-    host.download(version, archive.path_of(version)) catch e {
+    host.download(version, archive.path_of(version), time_limit) catch e {
       problem: LogLine = "can't fetch {version.hour}: {e}"
       if system.fs_error_of(e) is none {
         outcome.host_problems.push(problem)
