@@ -157,6 +157,16 @@ test "a host that stops answering is left for the next sync" {
   })
 }
 
+test "a host that falls silent partway through each log is left for the next sync" {
+  with_hosts(() => {
+    for hour in 10..15 { Peers.publish("a", "2027-02-01T{hour}", "log".repeat(10)) }
+    set_peer_behavior("a", Behavior { path: "/logs/", send_duration: 1h })
+    ran = run_command(sync_command)
+    expect ran.exit_code == 1 and ran.stderr.count("can't fetch") == 3
+    expect ran.stderr.contains("left for the next sync")
+  })
+}
+
 test "three logs that always stall don't keep a later one from the next sync" {
   with_hosts(() => {
     for hour in 10..14 { Peers.publish("a", "2027-02-01T{hour}", "log") }
