@@ -271,6 +271,18 @@ test "however a host is slow, it gets --log-timeout for each of three logs, and 
   })
 }
 
+type Minutes = Int where 1 <= it <= 20
+
+test "at whatever pace a host sends, its logs all arrive or just three are tried" (pace: Minutes) {
+  with_hosts(() => {
+    for hour in 10..14 { Peers.publish("a", "2027-02-01T{hour}", "log".repeat(10)) }
+    set_peer_behavior("a", Behavior { path: "/logs/", send_duration: 1m * pace })
+    ran = run_command("{sync_command} --log-timeout 200")
+    expect ran.stdout.starts_with("host a: 4 fetched") == (pace <= 3)
+    expect ran.stderr.count("can't fetch") == if pace <= 3 { 0 } else { 3 }
+  })
+}
+
 test "each log has the whole of --log-timeout, which is a whole number of at least 1" {
   with_hosts(() => {
     for hour in 10..13 { Peers.publish("a", "2027-02-01T{hour}", "log".repeat(10)) }
