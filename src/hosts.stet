@@ -10,6 +10,8 @@ import web
 import ./archives { Checksum, HostName, Version }
 import ./hours { Hour }
 
+const max_silence = 30s
+
 pub type LogHost {
   pub readonly name: HostName,
   pub readonly address: Checksum,  // only a checksum, since a URL's query may hold a key
@@ -60,7 +62,7 @@ fn Address.checksum(self) -> Checksum {
 fn host_at(name: HostName, url: Url, take auth: web.Auth?) -> LogHost {
   // Every call only reads, so even a 500 is safe to try again.
   retry = web.Retry { statuses: [429, 500, 502, 503, 504] }
-  api = web.Client { site: web.site(url), auth, timeout: 30s, retry }
+  api = web.Client { site: web.site(url), auth, timeout: max_silence, retry }
   LogHost { name, address: address_of(url).checksum(), api }
 }
 
@@ -94,14 +96,31 @@ pub fn LogHost.list(self) -> List<Version> {
 pub fn LogHost.download(self, version: Version, file: Path, time_limit: Duration) {
   // Under a deadline, the client would give up early on a retry that couldn't fit, and that
   // wouldn't count as a timeout. So it's canceled instead.
-  tasks.cancel_when(
-    () => @api.download("/logs/{version.hour}.jsonl", file, sha256: version.sha256) catch e {
-      if not tasks.is_canceled() { fail e }
-      fail error.failed("it timed out, after all that --log-timeout allows", :timed_out, :peer)
-    },
-    () => { _ = tasks.sleep(time_limit) },
-  )
+  tasks.cancel_when(() => @save_log(version, file), () => { _ = tasks.sleep(time_limit) })
 }
+
+fn LogHost.save_log(self, version: Version, file: Path) {
+  var heard_at = Clock.monotonic()
+  @api.download_with_progress(
+    "/logs/{version.hour}.jsonl",
+    file,
+    sha256: version.sha256,
+    on_progress: (_, _) => heard_at = Clock.monotonic(),
+  ) catch e {
+    if tasks.is_canceled() {
+      fail timed_out("it timed out, after all that --log-timeout allows")
+    }
+
+    // The client has one cause for a body that stalls and one that breaks off.
+    if e.cause is :gone and Clock.monotonic() - heard_at >= max_silence {
+      fail timed_out("it timed out partway through")
+    }
+
+    fail e
+  }
+}
+
+fn timed_out(take reason: error.Sentence) -> error.Error { error.failed(reason, :timed_out, :peer) }
 
 test "an address has the checksum that existing stores remember" {
   spelled = `{"host":"a.example","unusual_port":8443,"folders":["eA=="],`

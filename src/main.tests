@@ -167,6 +167,14 @@ test "a host that falls silent partway through each log is left for the next syn
   })
 }
 
+test "a connection that's dropped isn't a timeout" {
+  with_hosts(() => {
+    for hour in 10..15 { Peers.publish("a", "2027-02-01T{hour}", "log") }
+    set_peer_behavior("a", Behavior { path: "/logs/", response: :drop })
+    expect run_command(sync_command).stderr.count("can't fetch") == 5
+  })
+}
+
 test "three logs that always stall don't keep a later one from the next sync" {
   with_hosts(() => {
     for hour in 10..14 { Peers.publish("a", "2027-02-01T{hour}", "log") }
