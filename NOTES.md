@@ -1,19 +1,9 @@
 # Notes
 
 ## Open questions
-- **What is a counting window?** The spec doesn't say. Here windows are fixed stretches of the UTC
-  clock, a day long unless the rules say otherwise. So a transfer that straddles the end of a window
-  is judged as two, and may count in both or in neither. A window that began with each listener's
-  first request would avoid that, but one missing log could then put every later day in doubt.
-- **What do the hosts' listings and logs look like?** The spec names no vendor, so both hosts are
-  taken to speak one small protocol of this program's own, which README.md describes.
-- **Do both hosts give a listener the same token?** They're taken to. If they don't, bytes can't be
-  merged across hosts, and one person can count twice.
-- **Is a log that leaves a host's listing withdrawn, or just expired?** It's taken to have expired,
-  so it still counts. A host withdraws a log by replacing it with an empty one.
-- **Should a failed listing mark any day?** It doesn't. Until a sync gets a host's whole listing, a
-  log that it has replaced still counts, and its day is shown as complete. Only sync's exit code
-  tells. A report could instead say when each host was last listed.
+- **Should a whole sync have a time limit?** Only each log and each page of a listing has one. So a
+  host that sends thousands of logs or pages, each just in time, still holds up sync and reports,
+  and one that answers 503 costs about 5 s for each log.
 
 ## Rules that must always hold
 1. An episode counts when enough audio of one edition reached one listener, and only then.
@@ -29,8 +19,15 @@
 
 ## Other rules
 - A download belongs to the day on which it reached the threshold.
-- Windows are laid end to end from Monday, 1970-01-05. A missing log marks its own day, and the later
-  days that its window reaches.
+- Windows follow the UTC clock, end to end from Monday, 1970-01-05. A transfer that straddles the end
+  of one is judged as two, and may count in both or in neither.
+- A missing log marks its own day, and the later days that its window reaches.
+- Both hosts speak the protocol in README.md, without gzip. A gzipped log is unreadable.
+- A listener has the same token at both hosts.
+- A log that leaves its host's listing has expired, and still counts. A host withdraws a log by
+  replacing it with an empty one.
+- A failed listing marks no day. Until a sync gets a host's whole listing, a log that it has
+  replaced still counts, and only sync's exit code tells.
 - A log stops counting as soon as a sync has listed its replacement, even if that can't be fetched.
   Its file is removed once the replacement has arrived. No other log is ever removed.
 - A listing is used only if all of its pages arrive and make sense.

@@ -112,16 +112,17 @@ are named, and that a report reads the index that sync saved.
 
 **A host's URL.** Sync records, fetches or removes a host's logs only after it has had that host's
 listing and saved the URL that it came from. It saves one only if the store had none for that host,
-or the same one, or `--moved` names the host. *Only tested:* which URLs are the same, how they're
-stored and read back, refusing the other host's URL, and that a refusal stops both hosts.
+or the same one, or `--moved` names the host. *Only tested:* turning a URL into the checksum that
+stands for it, saving that and reading it back, refusing the other host's URL, accepting a good one,
+and that a refusal stops both hosts.
 
 **Syncing.** If a host's sync gets to its end with no problem, it has found or downloaded the listed
 log of every hour that it recorded. *Only tested:* looking for the local copy, rechecking it, and
 turning problems into messages and an exit code.
 
-**Not proved at all** are telling the two hosts apart, paging, downloading, retrying and locking.
-They're tested against fake hosts, with network faults, a failing disk, crashes, power cuts and two
-runs at once. The figures, the marks and the printed report are also compared with slow models, on
-generated input.
+**Not proved at all** are telling the two hosts apart, paging, downloading, retrying, time limits
+and locking. They're tested against fake hosts, with network faults, a failing disk, crashes, power
+cuts and two runs at once. The figures, the marks and the printed report are also compared with slow
+models, on generated input.
 
 **Checked on every run:** each log's checksum, when it's fetched and again before it's counted.
