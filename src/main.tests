@@ -592,6 +592,54 @@ test "a request is in the window of its log's hour" {
   })
 }
 
+test "a report counts the requests just inside a log's limits, and names the first just outside" {
+  with_hosts(() => {
+    times: [Str] = ["06:00:00", "05:59:59", "13:04:59", "13:05:00"]
+    store_log(:a, "2027-02-01T12", times.map(time => bees_at("2027-02-01T{time}", time)))
+    stdout = run_command(report_command).stdout
+    expect stdout.starts_with("2027-02-01  2 downloads")
+    expect stdout.contains(
+      "2 lines can't be read, first line 2: its time is too far from the log's hour"
+    )
+  })
+}
+
+test "a day whose only junk couldn't have counted is complete, with no remark" {
+  with_hosts(() => {
+    good = bees_at("2027-02-01T05:10:00", "ann")
+    lines: List<Text> = [
+      good.replace(`"header_bytes":300`, `"header_bytes":null`),
+      good.replace("206", "304").replace("360", "null"),
+      `{"listener":null,"method":null,"path":null,"status":400}`,
+      good.replace("206", "404").replace(`"offset":0`, `"offset":-1`),
+      `{"method":"HEAD"}`,
+      line("2026-11-20T00", "bo", "/bees.mp3", 0, 100, agent: "ExampleBot/2"),
+    ]
+    publish_quiet_day()
+    Peers.publish("a", "2027-02-01T05", lines.join("\n"))
+    expect sync_and_report() == CommandResult { stdout: "2027-02-01  1 download\n  bees: 1\n" }
+  })
+}
+
+test "junk that might have counted marks its day, and each such line is counted" {
+  with_hosts(() => {
+    good = bees_at("2027-02-01T00:10:00", "ann")
+    store_log(:a, "2027-02-01T00", [
+      good,
+      good.replace(`"offset":0,`, ""),
+      good.replace("206", "null"),
+      good.replace("206", `"404"`),
+      good.replace(`"GET"`, "null"),
+      good.replace("360", "null"),
+      "\{\"status\": 404\n",
+      "[404]\n",
+    ])
+    stdout = run_command(report_command).stdout
+    expect stdout.starts_with("2027-02-01  1 download  INCOMPLETE")
+    expect stdout.contains("T00: 7 lines can't be read, first line 2: a 206 response has no offset")
+  })
+}
+
 test "the CSV has every episode on every day, with the day's status" {
   with_hosts(() => {
     publish_quiet_day()
