@@ -19,8 +19,8 @@
 
 ## Other rules
 - A download belongs to the day on which it reached the threshold.
-- Windows follow the UTC clock, end to end from Monday, 1970-01-05. A transfer that straddles the end
-  of one is judged as two, and may count in both or in neither.
+- Windows follow the UTC clock, end to end from Monday, 1970-01-05. A transfer that straddles the
+  end of one is judged as two, and may count in both or in neither.
 - A missing log marks its own day, and the later days that its window reaches.
 - Both hosts speak the protocol in README.md, without gzip. A gzipped log is unreadable.
 - A listener has the same token at both hosts.
