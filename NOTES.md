@@ -1,9 +1,7 @@
 # Notes
 
 ## Open questions
-- **Should a whole sync have a time limit?** Only each log and each page of a listing has one. So a
-  host that sends thousands of logs or pages, each just in time, still holds up sync and reports,
-  and one that answers 503 costs about 5 s for each log.
+None.
 
 ## Rules that must always hold
 1. An episode counts when enough audio of one edition reached one listener, and only then.
@@ -16,9 +14,14 @@
    logs, unless the user said that it moved.
 8. A line that can't be read always marks its day, unless its status, method or agent shows that it
    couldn't have counted.
+9. `report` and `episodes` count the same downloads. An episode published at midnight UTC has
+   exactly the sum of its N daily figures.
+10. An episode is never shown as complete, or used in its show's line, while a log that could change
+    its figures is missing.
+11. Nobody counts twice in one figure of listeners.
 
 ## Other rules
-- A download belongs to the day on which it reached the threshold.
+- A download belongs to the hour, and so the day, in which it reached the threshold.
 - Windows follow the UTC clock, end to end from Monday, 1970-01-05. A transfer that straddles the
   end of one is judged as two, and may count in both or in neither.
 - A missing log marks its own day, and the later days that its window reaches.
@@ -37,6 +40,7 @@
 - One host's failure doesn't stop the other's sync, and one log's doesn't stop the next. But after
   three downloads in a row have timed out, the rest of that host's are left for the next sync,
   which begins with them.
+- A whole sync has no time limit. Only each log and each page of a listing has one.
 - The two hosts' URLs have to differ by more than their spelling, or http and https. Two names for
   one machine aren't noticed.
 - A URL is never printed, and the store keeps only its SHA-256, in the host's address.txt. A new
@@ -52,4 +56,7 @@
 - A log's readable lines count even if others are unreadable. Blank lines are skipped.
 - A status of 404.0 is a whole number, and "404" isn't. A line that repeats its status, method or
   agent is skipped for that field only if each of the values would have it skipped.
-- A sync waits for other runs on the same store, and a report waits for a sync.
+- A sync waits for other runs on the same store, and `report` and `episodes` wait for a sync.
+- The names of shows and episodes are compared exactly, so "Coast" and "coast" are two shows.
+- A release's time may have a space for its T, as RFC 3339 allows, but an offset of -05 or -0500 is
+  refused. A leap second is in the hour that it ends.
