@@ -20,6 +20,16 @@ pub Hour is FromText {
   }
 }
 
+// Returns the UTC hour of a time that's written as in RFC 3339.
+pub fn Hour.of_time(text: Str) -> Hour? {
+  // The library also takes offsets such as -05 and -0500, and reads a leap second as the next one.
+  has_full_offset = text.upper_ascii().ends_with("Z") or text.get(text.size - 3) == ':'
+  if not has_full_offset { return none }
+  parsed = try time.parse(text)
+  moment = if text.contains(":60") { parsed - 1s } else { parsed }
+  Hour { date: time.date(moment), of_day: time.time_of_day(moment).hour }
+}
+
 // Claims give a time as the number of hours since 1970 began.
 pub spec fn midnight(date: time.Date) -> Int { time.epoch_day(date) * 24 }
 
@@ -76,4 +86,16 @@ pub fn Hour.place_in_window(self, window_hours: Int) -> Int {
 test "an hour has just one spelling" {
   expect Hour.read("2027-03-01T09").map(hour => "{hour}") == "2027-03-01T09"
   expect Hour.read(each("2027-03-01T9", "2027-03-01T24", "2027-02-30T00", "2027-03-01", "")) is none
+}
+
+test "a time is in its hour of the UTC clock" {
+  for (written, hour) in [
+    ("2026-12-01T05:30:00-05:00", "2026-12-01T10"),
+    ("2026-12-01T05:29:59+05:30", "2026-11-30T23"),
+    ("2026-12-01 12:59:59.9999999999z", "2026-12-01T12"),
+    ("2016-12-31T23:59:60Z", "2016-12-31T23"),
+    ("1969-12-31T23:59:59.9999Z", "1969-12-31T23"),
+  ] {
+    expect Hour.of_time(written).map(found => "{found}") == hour
+  }
 }

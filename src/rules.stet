@@ -1,5 +1,6 @@
-// The network's rules file: its threshold, its counting window, its robots and its editions.
+// The network's rules file: its threshold, counting window, robots, editions and releases.
 import json { Json }
+import ./hours { Hour }
 import ./spans { Span, covered }
 
 pub type Positive = Int where it >= 1
@@ -9,11 +10,16 @@ type Name = Text where not it.is_blank(), "can't be blank"
 type UrlPath = Text
   where it.starts_with("/") and not it.has('?'), "must start with / and have no query"
 
+type Time = Text
+  where Hour.of_time(it) is not none, "must be an RFC 3339 time such as 2026-12-01T05:30:00-05:00"
+
 // How much of an edition's audio has to reach a listener.
 pub type Threshold = seconds(Positive) | percent(Percent)
 
 data EditionEntry { episode: Name, path: UrlPath, seconds: Positive, audio: List<Span> }
   where not audio.is_empty(), "must have some audio"
+
+data ReleaseEntry { episode: Name, show: Name, published: Time }
 
 data RulesFile is Json {
   threshold: Threshold,
@@ -21,14 +27,19 @@ data RulesFile is Json {
   robots: List<Name>,
   other_files: List<Name> = [],
   editions: List<EditionEntry>,
+  releases: List<ReleaseEntry> = [],
 } where not editions.is_empty(), "must list an edition"
 
 // One file of an episode. What lies outside `audio` is its headers and artwork.
 pub data Edition { episode: Text, audio: List<Span>, bytes_needed: Positive }
 
+// `hour` is the one in which the episode was published.
+pub data Release { episode: Text, show: Text, hour: Hour }
+
 pub type Rules {
   pub readonly window_hours: Positive,
   pub readonly editions: List<Edition>,
+  pub readonly releases: List<Release>,
   edition_by_path: Map<List<u8>, Size>,  // unescaped
   robots: List<Text>,                    // in lower case
   other_files: List<List<u8>>,           // unescaped, and in lower case
@@ -42,6 +53,17 @@ pub data RepeatedPath { path: Text }
 
 pub RepeatedPath is Shown {
   fn text(self) -> LogLine { "two editions have the path {@path}" }
+}
+
+pub type BadRelease = repeated(episode: Text) | no_edition(episode: Text)
+
+pub BadRelease is Shown {
+  fn text(self) -> LogLine {
+    match self {
+      :repeated(episode) => "the episode {episode} is released twice"
+      :no_edition(episode) => "the episode {episode} is released, but has no edition"
+    }
+  }
 }
 
 // Whether `needed` is the fewest bytes that meet the threshold, in audio of this size and length.
@@ -68,6 +90,21 @@ spec fn RulesFile.repeats_a_path(self) -> Bool {
   }
 }
 
+spec fn RulesFile.has_bad_release(self) -> Bool {
+  any at, release in @releases {
+    (any earlier in 0..at { @releases[earlier].episode == release.episode })
+      or every edition in @editions { edition.episode != release.episode }
+  }
+}
+
+spec fn RulesFile.lists(self, releases: [Release]) -> Bool {
+  releases.size == @releases.size and every at, entry in @releases {
+    releases[at].episode == entry.episode
+      and releases[at].show == entry.show
+      and Hour.of_time(entry.published) == releases[at].hour
+  }
+}
+
 pub fn parse(source: [u8]) -> Rules {
   // Each edition has its own entry's episode and audio, and needs the threshold's share of that.
   claim if succeeds and json.decode_strict<RulesFile>(source) returns written {
@@ -85,23 +122,30 @@ pub fn parse(source: [u8]) -> Rules {
     }
   }
 
-  // The window and the robots are the file's.
+  // The window, the releases and the robots are the file's.
   claim if succeeds and json.decode_strict<RulesFile>(source) returns written {
-    result.window_hours == written.window_hours and every agent: Text {
-      result.is_robot(agent)
-        == any robot in written.robots { agent.lower_ascii().contains(robot.lower_ascii()) }
-    }
+    result.window_hours == written.window_hours
+      and written.lists(result.releases)
+      and every agent: Text {
+        result.is_robot(agent)
+          == any robot in written.robots { agent.lower_ascii().contains(robot.lower_ascii()) }
+      }
   }
 
-  // A file that has the right form is refused only if it repeats a path.
+  // A file that has the right form is refused only if it repeats a path, or releases an episode
+  // twice or with no edition.
   claim if json.decode_strict<RulesFile>(source) fails _ { fails }
   claim if json.decode_strict<RulesFile>(source) returns written {
-    fails == written.repeats_a_path()
+    fails == (written.repeats_a_path() or written.has_bad_release())
   }
 
   file = json.decode_strict<RulesFile>(source)
   var editions = List<Edition>(), edition_by_path = Map<List<u8>, Size>()
-  for entry in file.editions {
+  for at, entry in file.editions {
+    invariant every known, _ in edition_by_path {
+      any earlier in 0..at { unescaped(file.editions[earlier].path) == known }
+    }
+
     path = unescaped(entry.path)
     if edition_by_path.has(path) { fail RepeatedPath { path: entry.path } }
     edition_by_path[path] = editions.size
@@ -112,10 +156,27 @@ pub fn parse(source: [u8]) -> Rules {
   Rules {
     window_hours: file.window_hours,
     editions,
+    releases: file.checked_releases(),
     edition_by_path,
     robots: file.robots.map(robot => robot.lower_ascii()),
     other_files: file.other_files.map(ending => unescaped(ending).lower_ascii()),
   }
+}
+
+fn RulesFile.checked_releases(self) -> List<Release> {
+  claim fails == @has_bad_release()
+  claim if succeeds { @lists(result) }
+
+  with_edition = Set.of(@editions.map(edition => edition.episode))
+  var releases = List<Release>(), released = Set<Text>()
+  for entry in @releases {
+    if not with_edition.has(entry.episode) { fail BadRelease.no_edition(entry.episode) }
+    if not released.add(entry.episode) { fail BadRelease.repeated(entry.episode) }
+    hour = Hour.of_time(entry.published) else panic("a Time has an hour")
+    releases.push(Release { episode: entry.episode, show: entry.show, hour })
+  }
+
+  releases
 }
 
 // Returns the fewest bytes that meet the threshold, in an edition that plays for `length` seconds.

@@ -1,7 +1,7 @@
-import ./samples { network, rules_json }
+import ./samples { hour, network, release, rules_json, with_releases }
 
-fn refusal(good: Str, bad: Str) -> Text {
-  _ = parse(rules_json.replace(good, bad)) catch e { return "{e}" }
+fn refusal(good: Str, bad: Str, source: Str = rules_json) -> Text {
+  _ = parse(source.replace(good, bad)) catch e { return "{e}" }
   "accepted"
 }
 
@@ -45,6 +45,33 @@ test "a mistake in the rules is refused, with its place" {
   expect refusal(`"seconds": 60`, `"percent": 101`).contains("threshold")
   expect refusal(`"end": 50`, `"end": 10`).contains("must end after it starts")
   expect refusal(`[{"start": 0, "end": 100}]`, "[]").contains("must have some audio")
+}
+
+fn two_releases() -> Text {
+  with_releases([
+    release("tides", "Coast", "2026-12-01T05:30:00-05:00"),
+    release("bees", "Field", "2026-12-02T00:00:00Z"),
+  ])
+}
+
+test "releases are optional, and each has its UTC hour" {
+  expect network().releases.is_empty()
+  expect parse(two_releases()).releases == [
+    Release { episode: "tides", show: "Coast", hour: hour("2026-12-01T10") },
+    Release { episode: "bees", show: "Field", hour: hour("2026-12-02T00") },
+  ]
+}
+
+test "a release needs a show, and a time as in RFC 3339" {
+  expect refusal("Field", each("", " "), two_releases()).contains("releases[1].show")
+  bad = each("", "T00:00:00", "T00:00Z", "T24:00:00Z", "T00:00:00-05", "T00:00:00-0500")
+  expect refusal("T00:00:00Z", bad, two_releases()).contains("releases[1].published")
+}
+
+test "an episode that's released twice, or has no edition, is refused by name" {
+  expect refusal(`:"bees"`, `:"tides"`, two_releases()) == "the episode tides is released twice"
+  expect refusal(`:"bees"`, `:"reefs"`, two_releases())
+    == "the episode reefs is released, but has no edition"
 }
 
 type Escape = plain | upper | lower

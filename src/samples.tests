@@ -18,6 +18,14 @@ pub const rules_json = `{"threshold": {"seconds": 60}, "window_hours": 24,`
 
 pub fn network() -> Rules { rules.parse(rules_json) }
 
+pub fn release(episode: Str, show: Str, published: Str) -> Text {
+  json.object().put("episode", episode).put("show", show).put("published", published).finish()
+}
+
+pub fn with_releases(releases: [Text], source: Str = rules_json) -> Text {
+  source.replace(`"editions"`, `"releases": [` + releases.join(",") + `], "editions"`)
+}
+
 pub fn hour(text: Str) -> Hour { Hour.read(text) else panic("the test names an hour") }
 
 pub fn checksum(text: Str) -> Text { codec.hex(sha256.sha256(text)) }
