@@ -4,18 +4,15 @@ part proofs/days
 
 import io
 import time
-import ./archives { Absence, Archive, HostName }
+import ./archives { Archive }
 import ./hours { Hour, midnight, window_start }
 import ./ledger as ledgers { Credit, Entry, Ledger, Stretch }
+import ./logs {
+  Flaw, Gap, add_gap, has_only_read, is_accounted_for, met_flaw, was_absent, was_opened, was_read,
+}
 import ./requests
 import ./rules { Rules }
 import ./windows { Download, Window }
-
-pub data BadLines { count: Int, first_number: Int, first_reason: Text }
-pub type Flaw = absent(Absence) | unreadable(BadLines)
-
-// A run of hours whose logs are missing from one host, in whole or in part.
-pub data Gap { host: HostName, first: Hour, last: Hour, flaw: Flaw }
 
 pub data Day {
   date: time.Date,
@@ -32,33 +29,6 @@ data Tally {
   window: Window,
   gaps: List<Gap> = [],
   ledger: ProofOnly<Ledger> = proof_only(Ledger {}),
-}
-
-// Whether a log of an hour in `from..until` couldn't be opened, or had a line that couldn't be
-// read.
-spec fn met_flaw(from: Int, until: Int) -> Bool {
-  (any Archive.open_log(_, hour) failed _ { from <= hour.number() < until })
-    or (any requests.read_line(_, hour, _) returned :unreadable(_) {
-      from <= hour.number() < until
-    })
-}
-
-spec fn was_opened(archive: Archive, number: Int) -> Bool {
-  any Archive.open_log(asked, hour) returned _ {
-    identical(asked, archive) and hour.number() == number
-  }
-}
-
-spec fn was_absent(archive: Archive, number: Int) -> Bool {
-  any Archive.open_log(asked, hour) failed _ {
-    identical(asked, archive) and hour.number() == number
-  }
-}
-
-spec fn was_read(entry: Entry) -> Bool {
-  any requests.read_line(_, hour, _) returned :delivery(delivery) {
-    hour == entry.hour and delivery == entry.delivery
-  }
 }
 
 // Whether the ledger has just the deliveries that were read, and the days' figures follow from
@@ -240,20 +210,6 @@ fn add_downloads(edit by_episode: Map<Text, Int>, new: Set<Download>) {
   for download in new { by_episode.get_or_insert(download.episode, 0) += 1 }
 }
 
-// Joins the gap to its host's latest one, if it follows on from that.
-fn add_gap(edit gaps: List<Gap>, gap: Gap) {
-  claim not gaps.is_empty()
-
-  if edit gaps.last_where(earlier => earlier.host == gap.host) is some(latest) {
-    if latest.flaw == gap.flaw and latest.last.end() == gap.first.start() {
-      latest.last = gap.last
-      return
-    }
-  }
-
-  gaps.push(gap)
-}
-
 // Returns the first day whose logs can affect this one's count.
 fn start_of_window(date: time.Date, network: Rules) -> time.Date {
   // No hour of the window is skipped, and no day is read that has none of it.
@@ -305,39 +261,19 @@ fn read_log(
   claim if succeeds { tally.has_taken_in(now, old tally, network) }
   claim tally.gaps == (old tally).gaps
 
-  // A log that opens is read to its end.
-  claim if succeeds {
-    after Archive.open_log(_, _) returned opened {
-      any io.File.each_line(file, _, _) returned _ { file.name == opened.name }
-    }
-  }
-
-  log = archive.open_log(hour) catch Absence(absence) { return :absent(absence) }
-  var line_number = 0, bad_lines: BadLines? = none
-  log.each_line(line => {
-    claim before requests.read_line(text, _, _) { text == line }
-    claim line.trim().is_empty() == requests.read_line never called
-
-    line_number += 1
-    if line.trim().is_empty() { return }
-    reason = record_line(line, hour, network, edit tally, edit day) else return
-    if edit bad_lines is some(bad) {
-      bad.count += 1
-    } else {
-      bad_lines = BadLines { count: 1, first_number: line_number, first_reason: reason }
-    }
-  })
-
-  :unreadable(try bad_lines)
+  logs.read(archive, hour, line => record_line(line, hour, network, edit tally, edit day))
 }
 
 // Returns why the line can't be read, if it can't.
 fn record_line(line: [u8], hour: Hour, network: Rules, edit tally: Tally, edit day: Day) -> Text? {
+  claim before requests.read_line(text, _, _) { text == line }
+  claim line.trim().is_empty() == requests.read_line never called
   claim every requests.read_line(_, asked, _) returned _ { asked == hour }
   claim (result is not none) == requests.read_line returned :unreadable(_)
   claim day.has_same_figures(old day) and tally.gaps == (old tally).gaps
   claim tally.has_taken_in(hour.number(), old tally, network)
 
+  if line.trim().is_empty() { return none }
   match requests.read_line(line, hour, network) {
     :delivery(delivery) => {
       tally.window.record(delivery)

@@ -1,5 +1,6 @@
 import system { FakeDisk }
-import ./archives { Version }
+import ./archives { HostName, Version }
+import ./logs { BadLines }
 import ./samples { checksum, hour, line, rules_json }
 
 with Fs, Disk, FileInfo, FileControl = FakeDisk.new()

@@ -1,7 +1,8 @@
 // Writes out the counted days.
 import csv
 import printf
-import ./days { Day, Flaw, Gap }
+import ./days { Day }
+import ./logs { Flaw, Gap }
 
 // Each day has its total and its episodes that were downloaded, and then its remarks.
 pub fn as_text(counted: [Day]) -> Text {

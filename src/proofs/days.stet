@@ -1,20 +1,6 @@
 // What the helpers of `count` claim, and its loops keep true.
 part of days
 
-spec fn has_only_read(from: Int, until: Int) -> Bool {
-  (every Archive.open_log(_, hour) failed _ { from <= hour.number() < until })
-    and (every requests.read_line(_, hour, _) returned _ { from <= hour.number() < until })
-}
-
-// Whether every host's log of each of these hours was asked for.
-spec fn is_accounted_for(sources: [Archive], from: Int, until: Int) -> Bool {
-  every archive in sources, hour: Hour {
-    if from <= hour.number() < until {
-      was_opened(archive, hour.number()) or was_absent(archive, hour.number())
-    }
-  }
-}
-
 spec fn Day.has_same_figures(self, other: Day) -> Bool {
   @date == other.date and @gaps == other.gaps and identical(@downloads, other.downloads)
 }

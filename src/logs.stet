@@ -1,0 +1,94 @@
+// Reads the logs in the store, and says which of them are lacking.
+import io
+import ./archives { Absence, Archive, HostName }
+import ./hours { Hour }
+import ./ledger { Entry }
+import ./requests
+
+pub data BadLines { count: Int, first_number: Int, first_reason: Text }
+pub type Flaw = absent(Absence) | unreadable(BadLines)
+
+// A run of hours whose logs are missing from one host, in whole or in part.
+pub data Gap { host: HostName, first: Hour, last: Hour, flaw: Flaw }
+
+// Joins the gap to its host's latest one, if it follows on from that.
+pub fn add_gap(edit gaps: List<Gap>, gap: Gap) {
+  claim not gaps.is_empty()
+
+  if edit gaps.last_where(earlier => earlier.host == gap.host) is some(latest) {
+    if latest.flaw == gap.flaw and latest.last.end() == gap.first.start() {
+      latest.last = gap.last
+      return
+    }
+  }
+
+  gaps.push(gap)
+}
+
+// Returns what the log lacks, if anything. Each line goes to `record`, which returns why it can't
+// be read, if it can't.
+pub fn read(archive: Archive, hour: Hour, record: fn([u8]) -> Text?) -> Flaw? {
+  // A log that opens is read to its end.
+  claim if succeeds {
+    after Archive.open_log(_, _) returned opened {
+      any io.File.each_line(file, _, _) returned _ { file.name == opened.name }
+    }
+  }
+
+  log = archive.open_log(hour) catch Absence(absence) { return :absent(absence) }
+  var line_number = 0, bad_lines: BadLines? = none
+  log.each_line(line => {
+    line_number += 1
+    reason = record(line) else return
+    if edit bad_lines is some(bad) {
+      bad.count += 1
+    } else {
+      bad_lines = BadLines { count: 1, first_number: line_number, first_reason: reason }
+    }
+  })
+
+  :unreadable(try bad_lines)
+}
+
+// ## What claims can say of the logs that a function has read
+
+// Whether a log of an hour in `from..until` couldn't be opened, or had a line that couldn't be
+// read.
+pub spec fn met_flaw(from: Int, until: Int) -> Bool {
+  (any Archive.open_log(_, hour) failed _ { from <= hour.number() < until })
+    or (any requests.read_line(_, hour, _) returned :unreadable(_) {
+      from <= hour.number() < until
+    })
+}
+
+pub spec fn was_opened(archive: Archive, number: Int) -> Bool {
+  any Archive.open_log(asked, hour) returned _ {
+    identical(asked, archive) and hour.number() == number
+  }
+}
+
+pub spec fn was_absent(archive: Archive, number: Int) -> Bool {
+  any Archive.open_log(asked, hour) failed _ {
+    identical(asked, archive) and hour.number() == number
+  }
+}
+
+pub spec fn was_read(entry: Entry) -> Bool {
+  any requests.read_line(_, hour, _) returned :delivery(delivery) {
+    hour == entry.hour and delivery == entry.delivery
+  }
+}
+
+pub spec fn has_only_read(from: Int, until: Int) -> Bool {
+  (every Archive.open_log(_, hour) failed _ { from <= hour.number() < until })
+    and (every requests.read_line(_, hour, _) returned _ { from <= hour.number() < until })
+}
+
+// Whether every host's log of each of these hours was asked for.
+pub spec fn is_accounted_for(sources: [Archive], from: Int, until: Int) -> Bool {
+  every archive in sources, hour: Hour {
+    if from <= hour.number() < until {
+      was_opened(archive, hour.number()) or was_absent(archive, hour.number())
+    }
+  }
+}
