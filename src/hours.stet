@@ -30,10 +30,14 @@ pub fn Hour.of_time(text: Str) -> Hour? {
   Hour { date: time.date(moment), of_day: time.time_of_day(moment).hour }
 }
 
-// Claims give a time as the number of hours since 1970 began.
+// Claims and periods give a time as the number of hours since 1970 began.
 pub spec fn midnight(date: time.Date) -> Int { time.epoch_day(date) * 24 }
 
-pub spec fn Hour.number(self) -> Int { midnight(@date) + @of_day }
+pub fn Hour.number(self) -> Int {
+  claim result == midnight(@date) + @of_day
+
+  @date.day_number() * 24 + @of_day
+}
 
 pub fn Hour.start(self) -> Moment {
   claim result.micros() == @number() * 3_600_000_000
@@ -80,7 +84,7 @@ pub fn Hour.place_in_window(self, window_hours: Int) -> Int {
   require window_hours > 0
   claim result == @number() - window_start(@number(), window_hours)
 
-  ((@date.day_number() - first_monday) * 24 + @of_day).floor_mod(window_hours)
+  (@number() - first_monday * 24).floor_mod(window_hours)
 }
 
 test "an hour has just one spelling" {
