@@ -109,6 +109,9 @@ pub fn Archive.versions(self) -> List<Version> {
     .sorted_by(version => version.hour)
 }
 
+// The latest hour that has a log on record, fetched or not.
+pub fn Archive.newest_hour(self) -> Hour? { @index.current.keys().max_by(hour => hour.number()) }
+
 pub fn Archive.path_of(self, version: Version) -> Path {
   "{@folder}/{version.hour}.{version.sha256}.jsonl"
 }

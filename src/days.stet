@@ -221,8 +221,7 @@ fn start_of_window(date: time.Date, network: Rules) -> time.Date {
   claim start < midnight(result) + 24 and midnight(result) <= midnight(date)
 
   hours_before = Hour { date, of_day: 0 }.place_in_window(network.window_hours)
-  earliest_date = time.Date { year: 0, month: 1, day: 1 }  // No log can be older.
-  date.plus_days(-hours_before.ceil_div(24)) else earliest_date
+  date.plus_days(-hours_before.ceil_div(24)) else hours.earliest.date  // No log can be older.
 }
 
 fn read_hour(sources: [Archive], hour: Hour, network: Rules, edit tally: Tally, edit day: Day) {

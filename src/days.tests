@@ -1,33 +1,10 @@
 import system { FakeDisk }
-import ./archives { HostName, Version }
+import ./archives { HostName }
 import ./logs { BadLines }
-import ./samples { checksum, hour, line, rules_json }
+import ./sample_stores { archive, bees, february }
+import ./samples { hour, line, rules_json }
 
 with Fs, Disk, FileInfo, FileControl = FakeDisk.new()
-
-// February 2027 begins on a Monday.
-fn february(day: time.Day) -> time.Date { time.Date { year: 2027, month: 2, day } }
-
-// Stores a log for each hour of February 1 to 3, apart from `missing`. Each line has its hour.
-fn archive(host: HostName, lines: [(Text, Text)], missing: [Text] = []) -> Archive {
-  var stored = archives.open("store", host), versions = List<Version>()
-  stored.note_listed([])
-  for number in 0..72 {
-    at = Hour { date: february(1 + number / 24), of_day: number % 24 }
-    if missing.has("{at}") { continue }
-    contents = lines.filter(entry => entry.0 == "{at}").map(entry => entry.1).join("")
-    version = Version { hour: at, sha256: checksum(contents) }
-    io.save(stored.path_of(version), contents, durable: false)
-    versions.push(version)
-  }
-
-  stored.note_listed(versions)
-  stored
-}
-
-fn bees(at: Str, start: Int, end: Int) -> (Text, Text) {
-  (at, line(at, "ann", "/bees.mp3", start, end))
-}
 
 fn counted(sources: [Archive], window_hours: Int, first: time.Day = 1) -> List<Day> {
   network = rules.parse(rules_json.replace(": 24", ": {window_hours}"))

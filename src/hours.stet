@@ -39,6 +39,14 @@ pub fn Hour.number(self) -> Int {
   @date.day_number() * 24 + @of_day
 }
 
+pub const earliest = Hour { date: time.Date { year: 0, month: 1, day: 1 }, of_day: 0 }
+
+pub fn Hour.from_number(number: Int) -> Hour {
+  claim result.number() == number
+
+  Hour { date: time.Date.from_day_number(number.floor_div(24)), of_day: number.floor_mod(24) }
+}
+
 pub fn Hour.start(self) -> Moment {
   claim result.micros() == @number() * 3_600_000_000
 

@@ -25,6 +25,14 @@ pub fn add_gap(edit gaps: List<Gap>, gap: Gap) {
   gaps.push(gap)
 }
 
+// Returns the part of the gap that's in the hours numbered `from..until`.
+pub fn Gap.within(self, from: Int, until: Int) -> Gap? {
+  first = max(@first.number(), from)
+  end = min(@last.number() + 1, until)
+  if first >= end { return none }
+  Gap { ..self, first: Hour.from_number(first), last: Hour.from_number(end - 1) }
+}
+
 // Returns what the log lacks, if anything. Each line goes to `record`, which returns why it can't
 // be read, if it can't.
 pub fn read(archive: Archive, hour: Hour, record: fn([u8]) -> Text?) -> Flaw? {
