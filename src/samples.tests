@@ -2,8 +2,10 @@
 import codec
 import json
 import sha256
+import ./episodes { Episode, Status }
 import ./hours { Hour }
-import ./rules { Rules }
+import ./periods { Figures }
+import ./rules { Release, Rules }
 
 // Each edition has 100 bytes of audio, of which 60 are needed. The first has 10 bytes of headers,
 // and 50 of artwork in its middle.
@@ -51,4 +53,19 @@ pub fn line(
     .put("header_bytes", 300)
     .finish()
   "{request}\n"
+}
+
+pub fn episode(
+  show: Str,
+  name: Str,
+  downloads: Int = 0,
+  listeners: [Text] = [],
+  status: Status = :complete,
+) -> Episode {
+  Episode {
+    release: Release { episode: name, show, hour: hour("2027-02-01T10") },
+    figures: Figures { downloads, listeners: Set.of(listeners) },
+    gaps: [],
+    status,
+  }
 }
