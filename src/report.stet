@@ -1,8 +1,10 @@
-// Writes out the counted days.
+// Writes out the counted days, or shows.
 import csv
 import printf
 import ./days { Day }
+import ./episodes { Episode }
 import ./logs { Flaw, Gap }
+import ./shows { Show }
 
 // Each day has its total and its episodes that were downloaded, and then its remarks.
 pub fn as_text(counted: [Day]) -> Text {
@@ -37,7 +39,7 @@ pub fn as_csv(counted: [Day], episodes: [Text]) -> Text {
 
 // Says which logs the day lacks, and which of its requests couldn't be attributed.
 pub fn remarks(day: Day) -> List<Text> {
-  var lines = day.gaps.sorted_by(gap => Int(gap.host)).map(describe_gap)
+  var lines = describe_gaps(day.gaps)
   if day.requests_with_no_token > 0 {
     lines.push("? {in_requests(day.requests_with_no_token)} with no listener token")
   }
@@ -51,6 +53,56 @@ pub fn remarks(day: Day) -> List<Text> {
 }
 
 fn in_requests(count: Int) -> Text { count.with_noun("request", "requests") }
+
+pub fn shows_as_text(covered: [Show]) -> Text {
+  var lines = List<Text>()
+  for show in covered {
+    lines.push("{show.name}  {describe_audience(show)}")
+    for episode in show.episodes {
+      lines.push("  {describe_episode(episode)}")
+      for remark in describe_gaps(episode.gaps) { lines.push("    {remark}") }
+    }
+  }
+
+  lines.map(line => "{printf.replace_control_chars(line)}\n").join("")
+}
+
+pub fn shows_as_csv(covered: [Show]) -> Text {
+  var sheet = csv.Writer.for_programs(',', line_ending: :lf)
+  sheet.write_row(["show", "episode", "released", "downloads", "listeners", "status"])
+  for show in covered {
+    for episode in show.episodes {
+      sheet.write_row([
+        show.name,
+        episode.release.episode,
+        "{episode.release.hour}",
+        "{episode.figures.downloads}",
+        "{episode.figures.listeners.size}",
+        episode.status.name,
+      ])
+    }
+  }
+
+  sheet.take_text()
+}
+
+fn describe_audience(show: Show) -> Text {
+  audience = show.audience() else return "no complete episode"
+  listeners = audience.listeners.size.with_noun("listener")
+  used = "{audience.episode_count.with_commas()} of {show.episodes.size.with_noun("episode")}"
+  "median {audience.median_downloads.with_commas()}, {listeners}, from {used}"
+}
+
+fn describe_episode(episode: Episode) -> Text {
+  downloads = episode.figures.downloads.with_noun("download")
+  listeners = episode.figures.listeners.size.with_noun("listener")
+  mark = if episode.status is :complete { "" } else { "  {episode.status.name.upper_ascii()}" }
+  "{episode.release.episode}  {episode.release.hour}  {downloads}, {listeners}{mark}"
+}
+
+pub fn describe_gaps(gaps: [Gap]) -> List<Text> {
+  gaps.sorted_by(gap => Int(gap.host)).map(describe_gap)
+}
 
 fn describe_gap(gap: Gap) -> Text {
   hours = if gap.first == gap.last { "{gap.first}" } else { "{gap.first} to {gap.last}" }
