@@ -1,5 +1,6 @@
 // podcount sync --store DIR [--recheck] [--moved HOST]... [--log-timeout SECONDS]
 // podcount report --store DIR --rules FILE --from DATE [--to DATE] [--csv]
+// podcount episodes --store DIR --rules FILE --from DATE [--to DATE] [--days N] [--csv]
 //
 // HOST_A_URL and HOST_B_URL say where the two download hosts keep their logs, and HOST_A_TOKEN and
 // HOST_B_TOKEN are their tokens, if they need any.
@@ -11,9 +12,12 @@ import tasks
 import time
 import ./archives { HostName }
 import ./days
+import ./episodes
 import ./hosts
+import ./periods
 import ./report
 import ./rules
+import ./shows
 import ./sync
 
 // Counts podcast downloads from the logs of two hosts.
@@ -23,8 +27,9 @@ data Options {
 }
 
 type Command =
-  | sync(sync.Options)     // fetch new, late and replaced logs from both hosts
-  | report(ReportOptions)  // print each day's downloads, from the logs that have been fetched
+  | sync(sync.Options)         // fetch new, late and replaced logs from both hosts
+  | report(ReportOptions)      // print each day's downloads, from the logs that have been fetched
+  | episodes(EpisodesOptions)  // print each episode's first days, and each show's typical audience
 
 data ReportOptions {
   rules: cli.File,  // the network's threshold, robots and editions, in JSON
@@ -33,8 +38,17 @@ data ReportOptions {
   csv: Bool,        // print CSV, and put the remarks on standard error
 } where from <= (to else from), "--to is before --from"
 
+data EpisodesOptions {
+  rules: cli.File,          // the network's threshold, robots, editions and releases, in JSON
+  from: time.Date,          // the first day of release, in UTC
+  to: time.Date?,           // the last day of release, if there's more than one
+  days: periods.Days = 30,  // how many days to count from each episode's release
+  csv: Bool,                // print CSV, and put the remarks on standard error
+} where from <= (to else from), "--to is before --from"
+
 Options is cli.Cli { store as "--store DIR", command as "COMMAND" }
 ReportOptions is cli.Cli { from as "--from DATE", to as "--to DATE" }
+EpisodesOptions is cli.Cli { from as "--from DATE", to as "--to DATE", days as "--days N" }
 
 const exit_incomplete: u8 = 1
 const exit_bad_setup: u8 = 2
@@ -119,10 +133,45 @@ fn run_report(store: Path, options: ReportOptions) -> u8 {
   if counted.all(day => day.is_complete()) { 0 } else { exit_incomplete }
 }
 
+fn count_released(
+  store: Path,
+  network: rules.Rules,
+  options: EpisodesOptions,
+) -> List<episodes.Episode> {
+  _lock = io.lock("{store}/", shared: true)
+  sources = HostName.all.map(host => archives.open(store, host))
+  episodes.count(sources, network, options.from, options.to else options.from, options.days)
+}
+
+fn run_episodes(store: Path, options: EpisodesOptions) -> u8 {
+  network = rules.parse(io.read(options.rules.path())) catch e {
+    return io.report(exit_bad_setup, "podcount: can't use the rules: {e}")
+  }
+
+  counted = count_released(store, network, options)
+  is_complete = counted.all(episode => episode.status is :complete)
+  covered = shows.group(counted)
+  if options.csv {
+    io.write_stdout(report.shows_as_csv(covered))
+    for show in covered {
+      for episode in show.episodes {
+        for remark in report.describe_gaps(episode.gaps) {
+          Log.line(system.unquoted_line("{episode.release.episode} {remark}"))
+        }
+      }
+    }
+  } else {
+    io.write_stdout(report.shows_as_text(covered))
+  }
+
+  if is_complete { 0 } else { exit_incomplete }
+}
+
 fn run(store: Path, command: Command) -> u8 {
   match command {
     :sync(options) => run_sync(store, options)
     :report(options) => run_report(store, options)
+    :episodes(options) => run_episodes(store, options)
   }
 }
 

@@ -5,13 +5,14 @@ import server/scenarios {
   set_peer, set_peer_behavior, start_command, wait, write_file,
 }
 import ./fake_hosts { FakeHosts }
-import ./samples { checksum, line, rules_json }
+import ./samples { checksum, line, release, rules_json, with_releases }
 
 with scenarios
 with Peers = FakeHosts.new()
 
 const sync_command = "sync --store store"
 const report_command = "report --store store --rules rules.json --from 2027-02-01"
+const episodes_command = "episodes --store store --rules rules.json --from 2027-02-01"
 
 fn with_hosts(scene: fn()) {
   variables: [Str] = [
@@ -672,6 +673,46 @@ test "a report needs a store, rules and days in order" {
   })
 }
 
+// ## Episodes
+
+fn release_bees() {
+  write_file("rules.json", with_releases([release("bees", "Field", "2027-02-01T00:00:00Z")]))
+}
+
+test "episodes counts what a sync fetched, and calls nobody and saves nothing" {
+  with_hosts(() => {
+    release_bees()
+    publish_quiet_day()
+    publish_bees("a", "2027-02-01T01", "ann", 0, 100)
+    expect run_command(sync_command).exit_code == 0
+    had = (Peers.requests_so_far(), stored_files())
+    stdout = """
+      Field  median 1, 1 listener, from 1 of 1 episode
+        bees  2027-02-01T00  1 download, 1 listener
+
+      """
+    expect run_command("{episodes_command} --days 1") == CommandResult { stdout }
+    expect (Peers.requests_so_far(), stored_files()) == had
+  })
+}
+
+test "episodes needs a store, dates in order and from 1 to 3650 days" {
+  with_hosts(() => {
+    expect run_command("{episodes_command} --days 3650").exit_code == 3
+    mistake = each("--to 2027-01-31", "--days 0", "--days 3651", "--days 1.5")
+    expect run_command("{episodes_command} {mistake}").exit_code == 2
+  })
+}
+
+test "covering no episode is a success" {
+  with_hosts(() => {
+    store_log(:a, "2027-02-01T05", [bees_at("2027-02-01T05:00:00", "ann")])
+    expect run_command(episodes_command) == CommandResult {}
+    expect run_command("{episodes_command} --csv")
+      == CommandResult { stdout: "show,episode,released,downloads,listeners,status\n" }
+  })
+}
+
 // ## The hosts' URLs
 
 // Syncs with these fakes as hosts a and b.
@@ -934,7 +975,7 @@ test "a command whose output is lost exits with 3, and sync still tells of its p
   with_hosts(() => {
     set_peer("b", :down)
     expect run_command(sync_command).exit_code == 1
-    command = each(sync_command, report_command)
+    command: Text = each(sync_command, report_command, "{episodes_command} --csv")
     running = start_command(command)
     running.close_output()
     expect running.wait_for_exit(1m) == 3
@@ -958,5 +999,13 @@ test "two commands at once act as if one ran after the other" {
   with_hosts(() => {
     replace_a_synced_log()
     check_concurrent(each(sync_command, report_command), each(sync_command, report_command))
+  })
+}
+
+test "episodes sees all of a sync that runs at the same time, or none of it" {
+  with_hosts(() => {
+    release_bees()
+    replace_a_synced_log()
+    check_concurrent(sync_command, episodes_command)
   })
 }
