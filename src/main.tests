@@ -1,10 +1,12 @@
 // These tests run the real main against two fake hosts, on a simulated disk, network and clock.
 // Each begins on 2027-03-01 at 09:00 UTC.
+import json
 import server/scenarios {
   Behavior, CommandResult, Peers, check_concurrent, main_host, peer_address, read_file, run_command,
   set_peer, set_peer_behavior, start_command, wait, write_file,
 }
 import ./fake_hosts { FakeHosts }
+import ./hours { Hour }
 import ./samples { checksum, line, release, rules_json, with_releases }
 
 with scenarios
@@ -710,6 +712,222 @@ test "covering no episode is a success" {
     expect run_command(episodes_command) == CommandResult {}
     expect run_command("{episodes_command} --csv")
       == CommandResult { stdout: "show,episode,released,downloads,listeners,status\n" }
+  })
+}
+
+const december = "--store store --rules rules.json --from 2026-12-01"
+
+// Each edition needs 6,000 bytes of its audio, which begins at 1,000.
+fn write_rules(files: [Str], releases: [Text], window_hours: Int = 24) {
+  editions = files.map(file => {
+    json.object()
+      .put("episode", file.trim_suffix("-low"))
+      .put("path", "/{file}.mp3")
+      .put("seconds", 600)
+      .raw_list("audio", [`{"start": 1000, "end": 61000}`])
+      .finish()
+  })
+
+  source = json.object()
+    .raw("threshold", `{"seconds": 60}`)
+    .raw_list("robots", [`"bot"`])
+    .put("window_hours", window_hours)
+    .raw_list("editions", editions)
+    .raw_list("releases", releases)
+  write_file("rules.json", source.finish())
+}
+
+// An hour of 2026, and a line for each of these one-letter listeners.
+fn sent(
+  at: Str,
+  listeners: Str,
+  file: Str = "tides",
+  start: Int = 1000,
+  end: Int = 7000,
+) -> (Text, Text) {
+  lines = listeners.char_list().map(who => line("2026-{at}", "{who}", "/{file}.mp3", start, end))
+  (at, lines.join(""))
+}
+
+// Stores a log for each hour of 2026 from `first` to `last`, apart from `missing`.
+fn store_hours(host: HostName, first: Str, last: Str, lines: [(Text, Text)], missing: [Str] = []) {
+  var current = json.object()
+  for number in samples.hour("2026-{first}").number()..=samples.hour("2026-{last}").number() {
+    hour = "{Hour.from_number(number)}"
+    if missing.any(at => hour.ends_with(at)) { continue }
+    contents = lines.filter(entry => hour.ends_with(entry.0)).map(entry => entry.1).join("")
+    write_file(stored_path(host.name, hour, contents), contents)
+    current = current.put(hour, checksum(contents))
+  }
+
+  write_file("store/{host}/index.json", json.object().raw("current", current.finish()).finish())
+}
+
+test "a period begins in the hour of release, has 30 days by default, and changes no report" {
+  with_hosts(() => {
+    write_rules(["tides", "tides-low"], [release("tides", "Coast", "2026-12-01T05:30:00-05:00")])
+    store_hours(:a, "12-01T00", "12-02T23", [
+      sent("12-01T09", "p"),
+      sent("12-01T09", "q", end: 4000),
+      sent("12-01T11", "p", "tides-low"),
+      sent("12-01T12", "r"),
+      ("12-01T12", line("2026-12-01T12", "t", "/tides.mp3", 1000, 7000, agent: "Robot")),
+      sent("12-02T09", "s", end: 6999),
+      sent("12-02T10", "s", start: 6999),
+    ])
+    store_hours(:b, "12-01T00", "12-02T23", [
+      sent("12-01T10", "q", start: 4000),
+      sent("12-01T13", "r"),
+      sent("12-02T09", "r", "tides-low"),
+    ])
+
+    one_day = """
+      Coast  median 3, 2 listeners, from 1 of 1 episode
+        tides  2026-12-01T10  3 downloads, 2 listeners
+
+      """
+    expect run_command("episodes {december} --days 1") == CommandResult { stdout: one_day }
+
+    so_far = """
+      Coast  no complete episode
+        tides  2026-12-01T10  4 downloads, 3 listeners  RUNNING
+
+      """
+    expect run_command("episodes {december}") == CommandResult { exit_code: 1, stdout: so_far }
+
+    daily = "2026-12-01  3 downloads\n  tides: 3\n2026-12-02  2 downloads\n  tides: 2\n"
+    expect run_command("report {december} --to 2026-12-02") == CommandResult { stdout: daily }
+
+    store_hours(:b, "12-31T23", "12-31T23", [])
+    expect run_command("episodes {december}").stdout
+      .ends_with("! host b, 2026-12-01T00 to 2026-12-31T09: no log was listed\n")
+  })
+}
+
+test "each show lists its covered episodes, and its line uses the complete ones" {
+  with_hosts(() => {
+    write_rules(
+      ["tides", "reefs", "gulls", "crabs", "kelp", "dunes", "maps", "old", "trailer"],
+      [
+        release("dunes", "Coast", "2026-12-04T02:00:00Z"),
+        release("tides", "Coast", "2026-12-01T00:00:00Z"),
+        release("reefs", "Coast", "2026-12-01T12:00:00Z"),
+        release("gulls", "Coast", "2026-12-01T12:59:59Z"),
+        release("crabs", "Coast", "2026-12-01T23:00:00Z"),
+        release("kelp", "Coast", "2026-12-02T12:00:00Z"),
+        release("maps", "Attic", "2026-12-03T06:00:00Z"),
+        release("old", "Barn", "2026-12-01T00:30:00+01:00"),
+      ],
+    )
+    store_hours(:a, "12-01T00", "12-04T05", [
+      sent("12-01T03", "pr"),
+      sent("12-01T03", "m", "old"),
+      sent("12-01T03", "n", "trailer"),
+      sent("12-01T03", "n", "unknown"),
+      sent("12-02T11", "pt", "reefs"),
+      sent("12-02T13", "uwy", "kelp"),
+      sent("12-02T22", "p", "crabs"),
+      sent("12-04T05", "y", "dunes"),
+      sent("12-04T05", "p", "maps"),
+    ])
+    from_b = [
+      sent("12-01T03", "qs"),
+      sent("12-02T11", "q", "reefs"),
+      sent("12-02T13", "vx", "kelp"),
+      sent("12-04T05", "z", "dunes"),
+    ]
+    store_hours(:b, "12-01T00", "12-04T05", from_b, missing: ["12-02T23", "12-03T00"])
+
+    command = "episodes {december} --to 2026-12-04 --days 1"
+    text = """
+      Attic  no complete episode
+        maps  2026-12-03T06  1 download, 1 listener  INCOMPLETE
+          ! host b, 2026-12-03T00: no log was listed
+      Coast  median 1, 5 listeners, from 4 of 6 episodes
+        tides  2026-12-01T00  4 downloads, 4 listeners
+        gulls  2026-12-01T12  0 downloads, 0 listeners
+        reefs  2026-12-01T12  3 downloads, 3 listeners
+        crabs  2026-12-01T23  1 download, 1 listener
+        kelp  2026-12-02T12  5 downloads, 5 listeners  INCOMPLETE
+          ! host b, 2026-12-02T23 to 2026-12-03T00: no log was listed
+        dunes  2026-12-04T02  2 downloads, 2 listeners  RUNNING
+
+      """
+    expect run_command(command) == CommandResult { exit_code: 1, stdout: text }
+
+    stdout = """
+      show,episode,released,downloads,listeners,status
+      Attic,maps,2026-12-03T06,1,1,incomplete
+      Coast,tides,2026-12-01T00,4,4,complete
+      Coast,gulls,2026-12-01T12,0,0,complete
+      Coast,reefs,2026-12-01T12,3,3,complete
+      Coast,crabs,2026-12-01T23,1,1,complete
+      Coast,kelp,2026-12-02T12,5,5,incomplete
+      Coast,dunes,2026-12-04T02,2,2,running
+
+      """
+    stderr = """
+      maps ! host b, 2026-12-03T00: no log was listed
+      kelp ! host b, 2026-12-02T23 to 2026-12-03T00: no log was listed
+
+      """
+    expect run_command("{command} --csv") == CommandResult { exit_code: 1, stdout, stderr }
+  })
+}
+
+test "an episode's hours run from the start of its week's window to the end of its period" {
+  with_hosts(() => {
+    write_rules(["tides"], [release("tides", "Coast", "2026-12-01T00:00:00Z")], window_hours: 168)
+    from_a = [
+      sent("11-30T20", "p", end: 4000),
+      sent("11-30T20", "r"),
+      sent("12-01T01", "q"),
+      sent("12-02T01", "qr"),
+    ]
+    store_hours(:a, "11-30T00", "12-03T00", from_a, missing: ["11-30T02"])
+    no_offset = [sent("12-02T23", "s"), sent("12-03T00", "s")].map(
+      ((at, text)) => (at, text.replace(`"offset":1000,`, ""))
+    )
+    store_hours(:b, "11-30T00", "12-03T00", [sent("12-02T23", "p", start: 4000)] + no_offset)
+
+    stdout = """
+      Coast  no complete episode
+        tides  2026-12-01T00  2 downloads, 2 listeners  INCOMPLETE
+          ! host a, 2026-11-30T02: no log was listed
+          ! host b, 2026-12-02T23: 1 line can't be read, first line 2: a 206 response has no offset
+
+      """
+    expect run_command("episodes {december} --days 2") == CommandResult { exit_code: 1, stdout }
+  })
+}
+
+test "an episode is incomplete, and not just running, if one host is behind the other" {
+  with_hosts(() => {
+    write_rules(["tides"], [release("tides", "Coast", "2026-12-01T01:00:00Z")])
+    store_hours(:a, "12-01T00", "12-01T03", [sent("12-01T03", "p")])
+    store_hours(:b, "12-01T00", "12-01T01", [])
+    stdout = """
+      Coast  no complete episode
+        tides  2026-12-01T01  1 download, 1 listener  INCOMPLETE
+          ! host b, 2026-12-01T02 to 2026-12-01T03: no log was listed
+
+      """
+    expect run_command("episodes {december} --days 7") == CommandResult { exit_code: 1, stdout }
+  })
+}
+
+test "both commands refuse a release that has no edition" {
+  with_hosts(() => {
+    write_rules(
+      ["tides"],
+      [
+        release("tides", "Coast", "2026-12-01T01:00:00Z"),
+        release("reefs", "Coast", "2026-12-02T01:00:00Z"),
+      ],
+    )
+    for host in HostName.all { store_hours(host, "12-01T00", "12-01T00", []) }
+    ran = run_command("{each("episodes --days 7", "report")} {december}")
+    expect ran.exit_code == 2 and ran.stdout == "" and ran.stderr.contains("reefs")
   })
 }
 
