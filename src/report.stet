@@ -55,16 +55,18 @@ pub fn remarks(day: Day) -> List<Text> {
 fn in_requests(count: Int) -> Text { count.with_noun("request", "requests") }
 
 pub fn shows_as_text(covered: [Show]) -> Text {
-  var lines = List<Text>()
+  var text = ""
   for show in covered {
-    lines.push("{show.name}  {describe_audience(show)}")
+    text.add("{printf.replace_control_chars(show.name)}  {describe_audience(show)}\n")
     for episode in show.episodes {
-      lines.push("  {describe_episode(episode)}")
-      for remark in describe_gaps(episode.gaps) { lines.push("    {remark}") }
+      text.add("  {printf.replace_control_chars(describe_episode(episode))}\n")
+      for remark in describe_gaps(episode.gaps) {
+        text.add("    {printf.replace_control_chars(remark)}\n")
+      }
     }
   }
 
-  lines.map(line => "{printf.replace_control_chars(line)}\n").join("")
+  text
 }
 
 pub fn shows_as_csv(covered: [Show]) -> Text {
