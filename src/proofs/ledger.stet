@@ -44,7 +44,7 @@ pub spec fn has_counts_of(
 }
 
 // More deliveries never undo a download.
-proof fn stays_earned(
+pub proof fn stays_earned(
   fewer: [Entry],
   shorter: Stretch,
   more: [Entry],
