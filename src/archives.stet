@@ -109,8 +109,19 @@ pub fn Archive.versions(self) -> List<Version> {
     .sorted_by(version => version.hour)
 }
 
+// Whether a log is on record for the hour with this number, or a later one.
+pub spec fn Archive.reaches(self, number: Int) -> Bool {
+  any hour, _ in @index.current { hour.number() >= number }
+}
+
 // The latest hour that has a log on record, fetched or not.
-pub fn Archive.newest_hour(self) -> Hour? { @index.current.keys().max_by(hour => hour.number()) }
+pub fn Archive.newest_hour(self) -> Hour? {
+  claim every number: Int {
+    @reaches(number) == (result is some(newest) and number <= newest.number())
+  }
+
+  @index.current.keys().max_by(hour => hour.number())
+}
 
 pub fn Archive.path_of(self, version: Version) -> Path {
   "{@folder}/{version.hour}.{version.sha256}.jsonl"

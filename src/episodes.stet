@@ -1,16 +1,58 @@
 // Counts each episode's first days from the logs in the store. A log is read once, however many
 // episodes need it.
+part proofs/episodes
+
+import io
 import time
 import ./archives { Archive }
-import ./hours { Hour }
-import ./logs { Gap, add_gap }
+import ./hours { Hour, window_start }
+import ./ledger { Entry, Ledger }
+import ./logs {
+  Flaw, Gap, add_gap, has_only_read, is_accounted_for, is_in_gap, met_flaw, was_absent, was_opened,
+  was_read,
+}
 import ./periods { Counter, Days, Figures, Period }
 import ./requests
 import ./rules { Release, Rules }
 
 pub type Status = incomplete | running | complete
 
-pub data Episode { release: Release, figures: Figures, gaps: List<Gap>, status: Status }
+pub data Episode {
+  release: Release,
+  figures: Figures,
+  gaps: List<Gap>,
+  status: Status,
+  ledger: ProofOnly<Ledger> = proof_only(Ledger {}),
+}
+
+// Whether the hour is no later than the store's newest.
+spec fn is_reached(sources: [Archive], hour: Int) -> Bool {
+  any archive in sources { archive.reaches(hour) }
+}
+
+spec fn is_for(entry: Entry, episode: Text, period: Period, network: Rules) -> Bool {
+  period.lead_in <= entry.hour.number() < period.end
+    and network.editions.get(entry.delivery.edition) is some(edition)
+    and edition.episode == episode
+}
+
+// Whether the figures follow from just the deliveries that were read for the episode's hours.
+spec fn Episode.has_true_figures(self, period: Period, network: Rules) -> Bool {
+  @figures.follow_from(@ledger.entries, period, network) and every entry: Entry {
+    @ledger.entries.has(entry)
+      == (was_read(entry) and is_for(entry, @release.episode, period, network))
+  }
+}
+
+spec fn Episode.has_true_status(self, period: Period, sources: [Archive]) -> Bool {
+  if met_flaw(period.lead_in, period.end) {
+    @status is :incomplete
+  } else if is_reached(sources, period.end - 1) {
+    @status is :complete
+  } else {
+    @status is :running
+  }
+}
 
 // Returns the episodes that were released on these dates, by their hours and then their names.
 pub fn count(
@@ -20,6 +62,50 @@ pub fn count(
   last: time.Date,
   days: Days,
 ) -> List<Episode> {
+  spec length = network.window_hours
+
+  claim if succeeds {
+    every release: Release {
+      (any episode in result { episode.release == release })
+        == (network.releases.has(release) and first <= release.hour.date <= last)
+    }
+  }
+
+  claim if succeeds {
+    every episode in result {
+      period = Period(episode.release.hour, days, length)
+      episode.has_true_figures(period, network) and episode.has_true_status(period, sources)
+    }
+  }
+
+  // Every host's log is asked for, for each of an episode's hours up to the newest. None is lacking
+  // if the episode is complete.
+  claim if succeeds {
+    every episode in result, archive in sources, hour: Hour {
+      start = episode.release.hour.number()
+      now = hour.number()
+      if window_start(start, length) <= now < start + 24 * days {
+        was_opened(archive, now)
+          or (episode.status is not :complete
+            and (was_absent(archive, now) or not is_reached(sources, now)))
+      }
+    }
+  }
+
+  // It reads nothing but the logs that `sources` has as current, and judges them by these rules.
+  claim never uses files except [Archive.open_log, io.File.each_line]
+  claim before Archive.open_log(asked, hour) {
+    is_reached(sources, hour.number()) and any archive in sources { identical(asked, archive) }
+  }
+
+  claim before io.File.each_line(log, _, _) {
+    any Archive.open_log(_, _) returned opened { opened.name == log.name }
+  }
+
+  claim before requests.read_line(_, hour, used) {
+    last Archive.open_log(_, hour) returned _ and identical(used, network)
+  }
+
   releases = network.releases
     .filter(release => first <= release.hour.date <= last)
     .sorted_by(release => (release.hour.number(), release.episode[..]))
@@ -32,16 +118,50 @@ pub fn count(
   // Periods have one length, so they end in the order in which they begin.
   on_record = end_of_record(sources)
   var episodes = List<Episode>(), all_gaps = List<Gap>(), next = hours.earliest.number()
-  for release in releases {
+  for at, release in releases {
+    invariant has_only_read(hours.earliest.number(), next)
+      and hours.earliest.number() <= next <= on_record
+    invariant grew_by_flaws([], all_gaps)
+    invariant are_up_to_date(counters, network)
+    invariant every later in releases {
+      if counters.get(later.episode) is some(counter) {
+        counter.period == Period(later.hour, days, length)
+      }
+    }
+
+    invariant every later in releases[at..] {
+      ahead = Period(later.hour, days, length)
+      next <= ahead.end and is_accounted_for(sources, ahead.lead_in, next)
+    }
+
+    invariant episodes.map(episode => episode.release) == releases[..at]
+    invariant every episode in episodes {
+      past = Period(episode.release.hour, days, length)
+      min(past.end, on_record) <= next
+        and is_accounted_for(sources, past.lead_in, min(past.end, on_record))
+        and episode.has_true_figures(past, network)
+        and episode.has_true_status(past, sources)
+    }
+
     period = Period(release.hour, days, network.window_hours)
     until = min(period.end, on_record)
-    for number in max(next, period.lead_in)..until {
-      read_hour(sources, Hour.from_number(number), network, edit counters, edit all_gaps)
+    read_hours(sources, max(next, period.lead_in), until, network, edit counters, edit all_gaps)
+    prove every later in releases[at..] {
+      period.lead_in <= window_start(later.hour.number(), length)
+    } by {
+      hours.windows_are_apart(period.start, later.hour.number(), length)
     }
 
     next = until
     counter = counters.swap_remove(release.episode) else panic("no episode is released twice")
-    gaps = all_gaps.filter_map(gap => gap.within(period.lead_in, period.end))
+    gaps = logs.gaps_within(all_gaps, period.lead_in, period.end)
+    prove gaps.is_empty() or is_in_gap(gaps, gaps[0].first.number())
+    prove every hour: Hour {
+      now = hour.number()
+      is_in_gap(gaps, now) == (period.lead_in <= now < period.end and met_flaw(now, now + 1))
+    }
+
+    prove gaps.is_empty() == not met_flaw(period.lead_in, period.end)
     status: Status = if not gaps.is_empty() {
       :incomplete
     } else if until < period.end {
@@ -50,7 +170,13 @@ pub fn count(
       :complete
     }
 
-    episodes.push(Episode { release, figures: counter.finish(), gaps, status })
+    episodes.push(Episode {
+      release,
+      ledger: counter.ledger,
+      figures: counter.finish(),
+      gaps,
+      status,
+    })
   }
 
   episodes
@@ -58,6 +184,11 @@ pub fn count(
 
 // Returns the number of the hour after the store's newest, or of the earliest if it has none.
 fn end_of_record(sources: [Archive]) -> Int {
+  claim result >= hours.earliest.number()
+  claim every hour: Int {
+    if hour >= hours.earliest.number() { is_reached(sources, hour) == (hour < result) }
+  }
+
   var end = hours.earliest.number()
   for archive in sources {
     if archive.newest_hour() is some(newest) { end = max(end, newest.number() + 1) }
@@ -66,22 +197,62 @@ fn end_of_record(sources: [Archive]) -> Int {
   end
 }
 
-fn read_hour(
+fn read_hours(
   sources: [Archive],
-  hour: Hour,
+  from: Int,
+  until: Int,
   network: Rules,
   edit counters: Map<Text, Counter>,
   edit gaps: List<Gap>,
 ) {
-  for archive in sources {
-    flaw = logs.read(archive, hour, line => record_line(line, hour, network, edit counters))
-      else continue
-    add_gap(edit gaps, Gap { host: archive.host, first: hour, last: hour, flaw })
+  claim has_only_read(from, until)
+  claim if succeeds {
+    is_accounted_for(sources, from, until)
+      and grew_by_flaws(old gaps, gaps)
+      and grew_by_reads(old counters, counters, network)
   }
+
+  for now in from..until {
+    invariant has_only_read(from, now) and is_accounted_for(sources, from, now)
+    invariant grew_by_flaws(old gaps, gaps) and grew_by_reads(old counters, counters, network)
+
+    hour = Hour.from_number(now)
+    for at, archive in sources {
+      invariant has_only_read(from, now + 1) and is_accounted_for(sources, from, now)
+      invariant is_accounted_for(sources[..at], now, now + 1)
+      invariant grew_by_flaws(old gaps, gaps) and grew_by_reads(old counters, counters, network)
+
+      flaw = read_log(archive, hour, network, edit counters) else continue
+      add_gap(edit gaps, Gap { host: archive.host, first: hour, last: hour, flaw })
+    }
+  }
+}
+
+fn read_log(
+  archive: Archive,
+  hour: Hour,
+  network: Rules,
+  edit counters: Map<Text, Counter>,
+) -> Flaw? {
+  spec now = hour.number()
+  claim has_only_read(now, now + 1)
+  claim if succeeds { was_opened(archive, now) or was_absent(archive, now) }
+  claim if succeeds { (result is not none) == met_flaw(now, now + 1) }
+  claim if succeeds { grew_by_reads(old counters, counters, network) }
+
+  flaw = logs.read(archive, hour, line => record_line(line, hour, network, edit counters))
+  prove (flaw is some(:unreadable(_))) == requests.read_line returned :unreadable(_)
+  flaw
 }
 
 // Returns why the line can't be read, if it can't.
 fn record_line(line: [u8], hour: Hour, network: Rules, edit counters: Map<Text, Counter>) -> Text? {
+  claim before requests.read_line(text, _, _) { text == line }
+  claim line.trim().is_empty() == requests.read_line never called
+  claim every requests.read_line(_, asked, _) returned _ { asked == hour }
+  claim (result is not none) == requests.read_line returned :unreadable(_)
+  claim grew_by_reads(old counters, counters, network)
+
   if line.trim().is_empty() { return none }
   match requests.read_line(line, hour, network) {
     :delivery(delivery) => {

@@ -153,6 +153,10 @@ fn Scene.lacking(self, file: File) -> List<Text> {
   lacking.sorted()
 }
 
+fn fields(episode: Episode) -> (Release, Figures, List<Gap>, Status) {
+  (episode.release, episode.figures, episode.gaps, episode.status)
+}
+
 fn logs_in(gap: Gap) -> List<Text> {
   List.filled_by(144, written)
     .filter(at => gap.first <= hour(at) <= gap.last)
@@ -185,8 +189,8 @@ test "figures, gaps and statuses match the model, and the daily figures from mid
 
     // It makes no difference which other episodes are covered.
     date = episode.release.hour.date
-    expect count(sources, network, date, date, scene.days)
-      == episodes.filter(other => other.release.hour.date == date)
+    expect count(sources, network, date, date, scene.days).map(fields)
+      == episodes.filter(other => other.release.hour.date == date).map(fields)
 
     if episode.release.hour.of_day == 0 {
       days = daily.count(sources, network, date, february(date.day + scene.days - 1))

@@ -10,10 +10,19 @@ pub type Flaw = absent(Absence) | unreadable(BadLines)
 
 // A run of hours whose logs are missing from one host, in whole or in part.
 pub data Gap { host: HostName, first: Hour, last: Hour, flaw: Flaw }
+  where first.number() <= last.number()
+
+pub spec fn is_in_gap(gaps: [Gap], hour: Int) -> Bool {
+  any gap in gaps { gap.first.number() <= hour <= gap.last.number() }
+}
 
 // Joins the gap to its host's latest one, if it follows on from that.
 pub fn add_gap(edit gaps: List<Gap>, gap: Gap) {
   claim not gaps.is_empty()
+  claim every hour: Int {
+    is_in_gap(gaps, hour)
+      == (is_in_gap(old gaps, hour) or gap.first.number() <= hour <= gap.last.number())
+  }
 
   if edit gaps.last_where(earlier => earlier.host == gap.host) is some(latest) {
     if latest.flaw == gap.flaw and latest.last.end() == gap.first.start() {
@@ -25,12 +34,22 @@ pub fn add_gap(edit gaps: List<Gap>, gap: Gap) {
   gaps.push(gap)
 }
 
-// Returns the part of the gap that's in the hours numbered `from..until`.
-pub fn Gap.within(self, from: Int, until: Int) -> Gap? {
-  first = max(@first.number(), from)
-  end = min(@last.number() + 1, until)
-  if first >= end { return none }
-  Gap { ..self, first: Hour.from_number(first), last: Hour.from_number(end - 1) }
+// Returns the parts of the gaps that are in the hours numbered `from..until`.
+pub fn gaps_within(gaps: [Gap], from: Int, until: Int) -> List<Gap> {
+  claim every hour: Int {
+    is_in_gap(result, hour) == (from <= hour < until and is_in_gap(gaps, hour))
+  }
+
+  var parts = List<Gap>()
+  for gap in gaps {
+    first = max(gap.first.number(), from)
+    end = min(gap.last.number() + 1, until)
+    if first < end {
+      parts.push(Gap { ..gap, first: Hour.from_number(first), last: Hour.from_number(end - 1) })
+    }
+  }
+
+  parts
 }
 
 // Returns what the log lacks, if anything. Each line goes to `record`, which returns why it can't

@@ -144,6 +144,28 @@ fn count_released(
 }
 
 fn run_episodes(store: Path, options: EpisodesOptions) -> u8 {
+  // It counts what was asked for, from both hosts' logs and by the rules that it read.
+  claim before episodes.count(sources, used, first, last, length) {
+    sources.map(archive => archive.host) == [HostName.a, :b]
+      and first == options.from
+      and last == (options.to else options.from)
+      and length == options.days
+      and any rules.parse(_) returned parsed { identical(parsed, used) }
+  }
+
+  // It exits with 0 only if every episode is complete.
+  claim if succeeds and result == 0 {
+    any episodes.count returned found {
+      every episode in found { episode.status is :complete }
+    }
+  }
+
+  claim episodes.count.calls.size <= 1
+
+  // It calls nobody, and saves nothing.
+  claim never uses network
+  claim never uses files except [files.read, io.lock]
+
   network = rules.parse(io.read(options.rules.path())) catch e {
     return io.report(exit_bad_setup, "podcount: can't use the rules: {e}")
   }

@@ -44,6 +44,13 @@ pub type Rules {
   robots: List<Text>,                    // in lower case
   other_files: List<List<u8>>,           // unescaped, and in lower case
 }
+  claim are_of_different_episodes(@releases)
+
+spec fn are_of_different_episodes(releases: [Release]) -> Bool {
+  every later in 0..releases.size, earlier in 0..later {
+    releases[earlier].episode != releases[later].episode
+  }
+}
 
 // Players differ in what they escape, and /caf%C3%A9, /caf%c3%a9 and /café are one file. A path
 // with a % that begins no escape must have been unescaped already.
@@ -142,8 +149,8 @@ pub fn parse(source: [u8]) -> Rules {
   file = json.decode_strict<RulesFile>(source)
   var editions = List<Edition>(), edition_by_path = Map<List<u8>, Size>()
   for at, entry in file.editions {
-    invariant every known, _ in edition_by_path {
-      any earlier in 0..at { unescaped(file.editions[earlier].path) == known }
+    invariant every known, earlier in edition_by_path {
+      earlier < at and unescaped(file.editions[earlier].path) == known
     }
 
     path = unescaped(entry.path)
@@ -165,7 +172,7 @@ pub fn parse(source: [u8]) -> Rules {
 
 fn RulesFile.checked_releases(self) -> List<Release> {
   claim fails == @has_bad_release()
-  claim if succeeds { @lists(result) }
+  claim if succeeds { @lists(result) and are_of_different_episodes(result) }
 
   with_edition = Set.of(@editions.map(edition => edition.episode))
   var releases = List<Release>(), released = Set<Text>()
