@@ -213,12 +213,8 @@ fn read_hours(
   }
 
   for now in from..until {
-    invariant has_only_read(from, now) and is_accounted_for(sources, from, now)
-    invariant grew_by_flaws(old gaps, gaps) and grew_by_reads(old counters, counters, network)
-
     hour = Hour.from_number(now)
     for at, archive in sources {
-      invariant has_only_read(from, now + 1) and is_accounted_for(sources, from, now)
       invariant is_accounted_for(sources[..at], now, now + 1)
       invariant grew_by_flaws(old gaps, gaps) and grew_by_reads(old counters, counters, network)
 

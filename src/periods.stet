@@ -88,7 +88,6 @@ pub fn Counter.record(edit self, hour: Hour, delivery: Delivery) {
   now = hour.number()
   if not @period.lead_in <= now < @period.end { return }
 
-  proof hours.windows_are_apart(@latest, now, @network.window_hours)
   if now - hour.place_in_window(@network.window_hours) > @latest {
     @move_to_new_window(now)
   } else {

@@ -153,6 +153,11 @@ pub fn parse(source: [u8]) -> Rules {
       earlier < at and unescaped(file.editions[earlier].path) == known
     }
 
+    // The prover can find this, but only by a long search.
+    invariant every earlier in 0..at {
+      edition_by_path.get(unescaped(file.editions[earlier].path)) == earlier
+    }
+
     path = unescaped(entry.path)
     if edition_by_path.has(path) { fail RepeatedPath { path: entry.path } }
     edition_by_path[path] = editions.size

@@ -86,8 +86,5 @@ proof fn others_stand(had: [Entry], entry: Entry, network: Rules) {
       is_earned(had + [entry], download, stretch, network)
         == is_earned(had, download, stretch, network)
     }
-  } by {
-    ledgers.stays_earned(had, stretch, had + [entry], stretch, download, network)
-    ledgers.stays_earned(had + [entry], stretch, had, stretch, download, network)
   }
 }
