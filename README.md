@@ -5,11 +5,13 @@ together, and counts an episode only when enough of its audio reached one listen
 
     podcount sync --store DIR [--recheck] [--moved HOST]... [--log-timeout SECONDS]
     podcount report --store DIR --rules FILE --from DATE [--to DATE] [--csv]
+    podcount episodes --store DIR --rules FILE --from DATE [--to DATE] [--days N] [--csv]
 
 `sync` fetches new, late and replaced logs into a folder, and with `--recheck` it also mends damaged
 copies. HOST_A_URL and HOST_B_URL name the hosts, and HOST_A_TOKEN and HOST_B_TOKEN are their bearer
-tokens, if they need any. `report` calls nobody. It counts afresh from that folder, so it's as
-current as the last sync, and a change to the rules applies to past days too. Days are in UTC.
+tokens, if they need any. `report` gives each day's downloads, and `episodes` each episode's first
+days. They call nobody, and count afresh from that folder. So they're as current as the last sync,
+and a change to the rules applies to past days too. Days are in UTC.
 
 The store remembers each host's URL from the first sync that lists that host, which for an older
 store is its next. If a URL then differs by more than its spelling, sync calls neither host, changes
@@ -22,8 +24,9 @@ at least 1, and 600 by default. A log that runs over has timed out, as has one w
 silent for 30 s on each of four tries. Sync names it and exits with 1, and its day is incomplete.
 After three in a row, the rest of that host's logs are left for the next sync.
 
-The exit code is 1 if something couldn't be fetched or a day is incomplete, 2 for a mistake in the
-options, settings or rules, and 3 if the store or the output failed.
+The exit code is 1 if something couldn't be fetched, a day is incomplete, or an episode is
+incomplete or running. It's 2 for a mistake in the options, settings or rules, and 3 if the store or
+the output failed.
 
 ## Try it
 Build tmp/main with `stet build`. Then, with the two hosts in example/:
@@ -44,6 +47,28 @@ A `!` says why a day is incomplete: a log is missing, damaged or has unreadable 
 of requests that were left out because they had no listener token, or a path that the rules don't
 know. `--csv` prints `date,episode,downloads,status`, and puts those remarks on standard error.
 
+## Episodes and shows
+`episodes` covers the episodes that were released on those dates, by the rules' `releases`.
+
+    Attic  no complete episode
+      maps  2026-12-03T06  1 download, 1 listener  INCOMPLETE
+        ! host b, 2026-12-03T00: no log was listed
+    Coast  median 3, 2 listeners, from 1 of 2 episodes
+      tides  2026-12-01T10  3 downloads, 2 listeners
+      dunes  2026-12-04T02  0 downloads, 0 listeners  RUNNING
+
+- An episode's period is N × 24 hours, beginning with the UTC hour in which it was published. N is
+  from 1 to 3650, and 30 by default. Its downloads are those that reached the threshold in the
+  period, helped by any bytes from earlier in the window. Its listeners are their different tokens.
+- Its hours run from the start of the window in which the period begins, to the period's end. It's
+  incomplete if a log of one of them is missing, damaged or has an unreadable line, as far as the
+  newest hour that's on record for either host. Otherwise it's running if its hours go past that
+  one, or the store has none. Either way it shows its figures so far.
+- A show's line uses just its complete episodes. It has the median of their downloads, which is the
+  lower of two middle figures, and the different listeners across them.
+- `--csv` prints `show,episode,released,downloads,listeners,status`, and puts each remark on
+  standard error, after its episode's name.
+
 ## The rules file
 See example/rules.json.
 
@@ -54,6 +79,7 @@ See example/rules.json.
 | `robots` | A request is a robot's if its user agent contains one of these, in either ASCII case |
 | `other_files` | Optional endings of paths that aren't episodes, such as covers, and need no remark |
 | `editions` | Each file's `episode`, `path`, length in `seconds`, and `audio`: the bytes from each `start` up to but not including its `end`. The rest is headers and artwork |
+| `releases` | Optional. Each has an `episode`, its `show`, and when it was `published` (RFC 3339). The episode needs an edition, and can be released only once |
 
 ## What a host serves
 - `GET /logs.json` gives `{"logs": [{"hour": "2026-12-01T00", "sha256": "…"}]}`, oldest first, with
@@ -75,7 +101,7 @@ See example/rules.json.
 ## What's proved and what's tested
 Each part says what's proved, and then where the proof stops. What lies beyond that is only tested.
 No proof says that a command finishes, or doesn't fail. src/ledger.stet states the rules of
-counting.
+counting, and src/periods.stet which downloads are a period's.
 
 **A day's figures.** A day's figure for an episode is exactly the number of downloads that the lines
 read had earned on that day. One is earned when enough different bytes of one edition's audio have
@@ -89,6 +115,23 @@ or had an unreadable line. A log is passed over only if it wasn't listed, has no
 checksum. A report succeeds only if all of its days are complete. *Only tested:* computing the
 checksum, which hours and reasons the remarks give, and printing the figures and the marks.
 
+**An episode's figures.** The episodes that are counted are those released on the dates asked for.
+Each one's downloads are exactly those that the lines read had earned by the end of its period and
+not by its start, under the same rule as a day's. Its listeners are just the tokens behind those,
+each once. Both hosts' logs are asked for, for each of its hours up to the newest. *Only tested:*
+splitting a log into lines, that an episode from midnight has the sum of its daily figures, and that
+500 episodes take at most twice as long as a report.
+
+**An episode's status.** It's incomplete exactly when a log of one of those hours couldn't be
+opened, or had an unreadable line. Otherwise it's running exactly when its hours go past the newest.
+If it's complete, both hosts' logs were opened for all of its hours. The command succeeds only if
+every episode is complete, and it calls nobody and saves nothing. *Only tested:* which hours and
+reasons the remarks give, and printing the figures and the marks.
+
+**A show's line.** Its median and its listeners come from all of its complete episodes, and from no
+other. The median is the lower one, and no listener counts twice. *Only tested:* putting episodes
+into their shows, their order, and printing the line.
+
 **A log's line.** A line that decodes is credited exactly when its time is one that its log may
 hold, and it's a GET that got 200 or 206, with a body, for an edition's path, with a listener token,
 and not from a robot. It's credited to that listener and edition, with its body's bytes from its
@@ -100,9 +143,10 @@ from unknown paths.
 
 **The rules.** Each edition has the episode, path and audio of its entry in the rules file. It needs
 the fewest bytes that meet the threshold for that audio and length: at least one, and at most all.
-The robots and the window's length are the file's, and windows run end to end from 1970-01-05.
-*Only tested:* the file's field names and defaults, undoing a path's percent escapes, and which
-values are refused, apart from a repeated path.
+The robots, the releases and the window's length are the file's, and windows run end to end from
+1970-01-05. A repeated path is refused, as is an episode that's released twice or has no edition.
+*Only tested:* the file's field names and defaults, undoing a path's percent escapes, finding a
+release's hour from its time, and which other values are refused.
 
 **Replaced logs.** Sync records each listed log whose hour is over, and no other, before it fetches
 any. That takes the hour's earlier version out of the index. Counting opens only the version that
