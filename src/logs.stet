@@ -65,8 +65,12 @@ pub fn read(archive: Archive, hour: Hour, record: fn([u8]) -> Text?) -> Flaw? {
   log = archive.open_log(hour) catch Absence(absence) { return :absent(absence) }
   var line_number = 0, bad_lines: BadLines? = none
   log.each_line(line => {
+    // Every line is passed on, just as it's written.
+    claim pass_on called
+    claim before pass_on(text, _) { text == line }
+
     line_number += 1
-    reason = record(line) else return
+    reason = pass_on(line, record) else return
     if edit bad_lines is some(bad) {
       bad.count += 1
     } else {
@@ -76,6 +80,9 @@ pub fn read(archive: Archive, hour: Hour, record: fn([u8]) -> Text?) -> Flaw? {
 
   :unreadable(try bad_lines)
 }
+
+// A claim can name this function's calls, but not a closure's.
+fn pass_on(line: [u8], record: fn([u8]) -> Text?) -> Text? { record(line) }
 
 // ## What claims can say of the logs that a function has read
 
