@@ -2,6 +2,7 @@ import io
 import system { FakeDisk }
 import ./archives { HostName, Version }
 import ./days as daily
+import ./report
 import ./sample_stores { archive, bees, february }
 import ./samples { checksum, hour, line, release, rules_json, with_releases }
 
@@ -153,8 +154,8 @@ fn Scene.lacking(self, file: File) -> List<Text> {
   lacking.sorted()
 }
 
-fn fields(episode: Episode) -> (Release, Figures, List<Gap>, Status) {
-  (episode.release, episode.figures, episode.gaps, episode.status)
+fn fields(episode: Episode) -> (Release, Figures, List<Text>, Status) {
+  (episode.release, episode.figures, report.describe_gaps(episode.gaps), episode.status)
 }
 
 fn logs_in(gap: Gap) -> List<Text> {
@@ -163,9 +164,7 @@ fn logs_in(gap: Gap) -> List<Text> {
     .map(at => "{gap.host} {at}")
 }
 
-test "figures, gaps and statuses match the model, and the daily figures from midnight" (
-  scene: Scene,
-) {
+fn check_against_model(scene: Scene) {
   releases =
     File.all.map(file => release(file.episode, "Coast", "{written(scene.released(file))}:00:00Z"))
   source = rules_json.replace(": 24", ": {window_sizes[scene.size]}")
@@ -197,4 +196,46 @@ test "figures, gaps and statuses match the model, and the daily figures from mid
       expect episode.figures.downloads == days.sum(day => day.downloads.get(file.episode) else 0)
     }
   }
+}
+
+test "figures, gaps and statuses match the model, and the daily figures from midnight" (
+  scene: Scene,
+) {
+  check_against_model(scene)
+}
+
+// Generated requests seldom meet at the very edge of a period or a window.
+test "listeners who are there in every slot match the model, for each release and window" {
+  var sent = List<Sent>()
+  for slot in 0..slots.size {
+    sent.push(Sent { host: :a, slot, who: :ann, file: :tides, scrap: :front })
+    sent.push(Sent { host: :b, slot, who: :ann, file: :tides, scrap: :back })
+    sent.push(Sent { host: :a, slot, who: :bo, file: :bees, scrap: Scrap.all[slot % 2] })
+  }
+
+  released = each(0..slots.size)
+  size = each(0..window_sizes.size)
+  check_against_model(Scene {
+    sent,
+    tides_released: released,
+    bees_released: released,
+    days: 1,
+    size,
+    missing_from_b: none,
+    junk_in_a: none,
+    newest: none,
+  })
+}
+
+test "a gap that began in an earlier episode's hours doesn't reorder the remarks" {
+  check_against_model(Scene {
+    sent: [],
+    tides_released: 5,
+    bees_released: 0,
+    days: 1,
+    size: 0,
+    missing_from_b: 4,
+    junk_in_a: 5,
+    newest: none,
+  })
 }
