@@ -1,7 +1,10 @@
 # Notes
 
 ## Open questions
-None.
+- Should an outage also excuse a log that its host did list? The ticket says that an outage's hours
+  get no `!` remark. But a log that's listed exists, and may hold downloads, as when a host fails
+  partway through an hour. Hiding that it's unfetched, damaged or unreadable would break rules 6, 8
+  and 10, so it's still marked. An outage excuses only the hours for which no log was listed.
 
 ## Rules that must always hold
 1. An episode counts when enough audio of one edition reached one listener, and only then.
@@ -19,12 +22,17 @@ None.
 10. An episode is never shown as complete, or used in its show's line, while a log that could change
     its figures is missing.
 11. Nobody counts twice in one figure of listeners.
+12. An outage excuses only its own host, and only its own hours.
 
 ## Other rules
 - A download belongs to the hour, and so the day, in which it reached the threshold.
 - Windows follow the UTC clock, end to end from Monday, 1970-01-05. A transfer that straddles the
   end of one is judged as two, and may count in both or in neither.
 - A missing log marks its own day, and the later days that its window reaches.
+- If a host listed no log for an hour of its outage, there's none to miss, under rules 6 and 10 too.
+  A log that it did list for such an hour counts like any other.
+- An outage may be in the future. `report` takes its word, so a day that's all outage at both hosts
+  is complete, even past the store's newest hour.
 - Both hosts speak the protocol in README.md, without gzip. A gzipped log is unreadable.
 - A listener has the same token at both hosts.
 - A log that leaves its host's listing has expired, and still counts. A host withdraws a log by
