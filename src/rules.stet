@@ -1,5 +1,6 @@
-// The network's rules file: its threshold, counting window, robots, editions and releases.
+// The network's rules file: its threshold, counting window, robots, editions, releases and outages.
 import json { Json }
+import ./archives { HostName }
 import ./hours { Hour }
 import ./spans { Span, covered }
 
@@ -21,6 +22,10 @@ data EditionEntry { episode: Name, path: UrlPath, seconds: Positive, audio: List
 
 data ReleaseEntry { episode: Name, show: Name, published: Time }
 
+// The hours in which a host was down, including both `from` and `to`.
+data Outage { host: HostName, from: Hour, to: Hour }
+  where from.number() <= to.number(), "can't end before it begins"
+
 data RulesFile is Json {
   threshold: Threshold,
   window_hours: Positive = 24,
@@ -28,6 +33,7 @@ data RulesFile is Json {
   other_files: List<Name> = [],
   editions: List<EditionEntry>,
   releases: List<ReleaseEntry> = [],
+  outages: List<Outage> = [],
 } where not editions.is_empty(), "must list an edition"
 
 // One file of an episode. What lies outside `audio` is its headers and artwork.
@@ -43,6 +49,7 @@ pub type Rules {
   edition_by_path: Map<List<u8>, Size>,  // unescaped
   robots: List<Text>,                    // in lower case
   other_files: List<List<u8>>,           // unescaped, and in lower case
+  outages: List<Outage>,
 }
   claim are_of_different_episodes(@releases)
 
@@ -139,6 +146,15 @@ pub fn parse(source: [u8]) -> Rules {
       }
   }
 
+  // A host is down in just the hours that the file gives for that host.
+  claim if succeeds and json.decode_strict<RulesFile>(source) returns written {
+    every host: HostName, hour: Hour {
+      result.is_down(host, hour) == any outage in written.outages {
+        outage.host == host and outage.from.number() <= hour.number() <= outage.to.number()
+      }
+    }
+  }
+
   // A file that has the right form is refused only if it repeats a path, or releases an episode
   // twice or with no edition.
   claim if json.decode_strict<RulesFile>(source) fails _ { fails }
@@ -172,6 +188,7 @@ pub fn parse(source: [u8]) -> Rules {
     edition_by_path,
     robots: file.robots.map(robot => robot.lower_ascii()),
     other_files: file.other_files.map(ending => unescaped(ending).lower_ascii()),
+    outages: file.outages,
   }
 }
 
@@ -222,4 +239,8 @@ pub fn Rules.is_robot(self, user_agent: Str) -> Bool {
 pub fn Rules.is_other_file(self, path: Str) -> Bool {
   lower = unescaped(path).lower_ascii()
   @other_files.any(ending => lower.ends_with(ending))
+}
+
+pub fn Rules.is_down(self, host: HostName, hour: Hour) -> Bool {
+  @outages.any(outage => outage.host == host and outage.from <= hour <= outage.to)
 }

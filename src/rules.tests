@@ -1,4 +1,4 @@
-import ./samples { hour, network, release, rules_json, with_releases }
+import ./samples { hour, network, outage, release, rules_json, with_outages, with_releases }
 
 fn refusal(good: Str, bad: Str, source: Str = rules_json) -> Text {
   _ = parse(source.replace(good, bad)) catch e { return "{e}" }
@@ -72,6 +72,56 @@ test "an episode that's released twice, or has no edition, is refused by name" {
   expect refusal(`:"bees"`, `:"tides"`, two_releases()) == "the episode tides is released twice"
   expect refusal(`:"bees"`, `:"reefs"`, two_releases())
     == "the episode reefs is released, but has no edition"
+}
+
+test "outages are optional, include both ends, and may overlap, be long and come in any order" {
+  expect not network().is_down(each(HostName.all), hour("2026-10-01T03"))
+  parsed = parse(with_outages([
+    outage("b", "2026-10-01T05", "2026-10-01T07"),
+    outage("a", "2026-10-01T09", "2026-10-01T09"),
+    outage("b", "2026-10-01T03", "2026-10-01T06"),
+    outage("a", "0000-01-01T00", "2026-10-01T01"),
+    outage("b", "2026-10-01T04", "2026-10-01T04"),
+    outage("b", "2026-10-01T22", "9999-12-31T23"),
+  ]))
+
+  day = List.filled_by(24, of_day => hour("2026-10-01T{of_day.zero_pad(2)}"))
+  expect day.filter(at => parsed.is_down(:a, at)).map(at => at.of_day) == [0, 1, 9]
+  expect day.filter(at => parsed.is_down(:b, at)).map(at => at.of_day) == [3, 4, 5, 6, 7, 22, 23]
+}
+
+fn one_outage() -> Text {
+  with_outages([outage("b", "2026-10-01T03", "2026-10-02T07")])
+}
+
+test "an outage needs each of its fields, and host a or b" {
+  field: Text = each(`"host":"b",`, `"from":"2026-10-01T03",`, `,"to":"2026-10-02T07"`)
+  expect refusal(field, "", one_outage()).contains("outages[0]")
+  host: Text = each(`"c"`, `"B"`, `""`, "1", "null", `["b"]`, `{"b":null}`, `{"b":{}}`)
+  expect refusal(`"b"`, host, one_outage()).contains("outages[0].host")
+}
+
+test "an outage's hours have just one form" {
+  (field, good) = each(("from", `"2026-10-01T03"`), ("to", `"2026-10-02T07"`))
+  bad: Text = each(
+    `"2026-10-02"`,
+    `"2026-10-02T3"`,
+    `"2026-10-01T24"`,
+    `"2026-09-31T03"`,
+    `"2026-10-02t03"`,
+    `"2026-10-02 03"`,
+    `"2026-10-02T03Z"`,
+    `"2026-10-02T03:00:00Z"`,
+    `{"date":"2026-10-02","of_day":3}`,
+    "null",
+  )
+
+  expect refusal(good, bad, one_outage()).contains("outages[0].{field}")
+}
+
+test "an outage can't end before it begins" {
+  ends = each("2026-10-01T02", "2026-09-30T23", "2025-11-02T07")
+  expect refusal("2026-10-02T07", ends, one_outage()).contains("can't end before it begins")
 }
 
 type Escape = plain | upper | lower

@@ -28,6 +28,14 @@ pub fn with_releases(releases: [Text], source: Str = rules_json) -> Text {
   source.replace(`"editions"`, `"releases": [` + releases.join(",") + `], "editions"`)
 }
 
+pub fn outage(host: Str, from: Str, to: Str) -> Text {
+  json.object().put("host", host).put("from", from).put("to", to).finish()
+}
+
+pub fn with_outages(outages: [Text], source: Str = rules_json) -> Text {
+  source.replace(`"editions"`, `"outages": [` + outages.join(",") + `], "editions"`)
+}
+
 pub fn hour(text: Str) -> Hour { Hour.read(text) else panic("the test names an hour") }
 
 pub fn checksum(text: Str) -> Text { codec.hex(sha256.sha256(text)) }
