@@ -260,7 +260,12 @@ fn read_log(
   claim if succeeds { tally.has_taken_in(now, old tally, network) }
   claim tally.gaps == (old tally).gaps
 
-  flaw = logs.read(archive, hour, line => record_line(line, hour, network, edit tally, edit day))
+  flaw = logs.read(
+    archive,
+    hour,
+    network,
+    line => record_line(line, hour, network, edit tally, edit day),
+  )
   prove (flaw is some(:unreadable(_))) == requests.read_line returned :unreadable(_)
   flaw
 }

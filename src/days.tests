@@ -1,13 +1,20 @@
+import io
 import system { FakeDisk }
 import ./archives { HostName }
 import ./logs { BadLines }
+import ./report
 import ./sample_stores { archive, bees, february }
-import ./samples { hour, line, rules_json }
+import ./samples { hour, line, outage, rules_json, with_outages }
 
 with Fs, Disk, FileInfo, FileControl = FakeDisk.new()
 
-fn counted(sources: [Archive], window_hours: Int, first: time.Day = 1) -> List<Day> {
-  network = rules.parse(rules_json.replace(": 24", ": {window_hours}"))
+fn counted(
+  sources: [Archive],
+  window_hours: Int,
+  first: time.Day = 1,
+  outages: [Text] = [],
+) -> List<Day> {
+  network = rules.parse(with_outages(outages).replace(": 24", ": {window_hours}"))
   count(sources, network, february(first), february(3))
 }
 
@@ -104,6 +111,34 @@ test "a robot's unreadable line marks its day once the rules no longer name that
   expect not count(sources, network, february(1), february(1))[0].is_complete()
 }
 
+test "an outage excuses only its own host, and only its own hours" {
+  missing: [Text] = ["2027-02-01T22", "2027-02-01T23", "2027-02-02T00", "2027-02-02T01"]
+  sources = HostName.all.map(host => archive(host, [], missing))
+  days = counted(sources, 168, first: 3, outages: [outage("b", "2027-02-01T23", "2027-02-02T00")])
+  expect report.remarks(days[0]) == [
+    "! host a, 2027-02-01T22 to 2027-02-02T01: no log was listed",
+    "! host b, 2027-02-01T22: no log was listed",
+    "! host b, 2027-02-02T01: no log was listed",
+  ]
+}
+
+test "a log from an outage still counts, and marks its day if it's unfetched, damaged or unreadable" {
+  a = archive(:a, [bees("2027-02-01T00", 0, 100), ("2027-02-01T03", "junk\n")], ["2027-02-01T04"])
+  io.remove(a.path_of(a.versions()[1]))
+  io.save(a.path_of(a.versions()[2]), "damage")
+  days = counted([a], 24, outages: [outage("a", "2027-02-01T00", "2027-02-01T04")])
+  expect totals(days) == [1, 0, 0]
+  expect days[0].gaps.map(gap => (gap.first.of_day, gap.last.of_day)) == [(1, 1), (2, 2), (3, 3)]
+  expect days[0].gaps.map(gap => gap.flaw)
+    is [:absent(:not_fetched), :absent(:damaged), :unreadable(_)]
+}
+
+test "a day that's all outage is complete, even past the store's newest hour" {
+  outages = HostName.all.map(host => outage(host.name, "2027-01-01T00", "2027-02-03T22"))
+  days = counted(HostName.all.map(host => archives.open("store", host)), 24, outages: outages)
+  expect days.map(day => day.is_complete()) == [true, true, false]
+}
+
 // ## A slow model
 
 // There are few choices of each thing, so that requests often meet.
@@ -150,6 +185,17 @@ data Sent {
   size: Tens,
 }
 
+data Down { host: HostName, one_end: Slot, other_end: Slot }
+
+fn Down.written(self) -> Text {
+  ends = [@one_end.written(), @other_end.written()].sorted()
+  outage(@host.name, ends[0], ends[1])
+}
+
+fn Down.has(self, slot: Slot) -> Bool {
+  min(@one_end.hour, @other_end.hour) <= slot.hour <= max(@one_end.hour, @other_end.hour)
+}
+
 fn Slot.written(self) -> Text { "2027-02-0{1 + @hour / 24}T{(@hour % 24).zero_pad(2)}" }
 
 fn logged(sent: [Sent], host: HostName) -> List<(Text, Text)> {
@@ -189,22 +235,26 @@ test "counts and marks match the model, whatever the logs held before" (
   sent: List<Sent>,
   size: WindowSize,
   missing_from_b: Slot?,
+  downs: List<Down>,
 ) {
   missing = Slot.all.filter(slot => missing_from_b == slot).map(slot => slot.written())
   _ = [archive(:a, logged(replaced, :a)), archive(:b, logged(replaced, :b), missing)]
   sources = [archive(:a, logged(sent, :a)), archive(:b, logged(sent, :b), missing)]
-  days = counted(sources, size.hours)
+  outages = downs.map(down => down.written())
+  days = counted(sources, size.hours, outages: outages)
 
   known = sent.filter(one => one.host is :a or missing_from_b != one.slot)
   expect days.map(day => day.downloads) == model_downloads(known, size.hours)
+  is_excused =
+    missing_from_b is some(lost) and downs.any(down => down.host is :b and down.has(lost))
   for at, day in days {
     is_in_doubt = missing_from_b is some(slot) and any later in at * 24..at * 24 + 24 {
       later >= slot.hour and later / size.hours == slot.hour / size.hours
     }
 
-    expect day.is_complete() == not is_in_doubt
+    expect day.is_complete() == (is_excused or not is_in_doubt)
   }
 
-  expect counted(sources, size.hours, first: 2) == days[1..]
-  expect counted(sources, size.hours, first: 3) == days[2..]
+  expect counted(sources, size.hours, first: 2, outages: outages) == days[1..]
+  expect counted(sources, size.hours, first: 3, outages: outages) == days[2..]
 }

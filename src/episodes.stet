@@ -236,7 +236,7 @@ fn read_log(
   claim if succeeds { (result is not none) == met_flaw(now, now + 1) }
   claim if succeeds { grew_by_reads(old counters, counters, network) }
 
-  flaw = logs.read(archive, hour, line => record_line(line, hour, network, edit counters))
+  flaw = logs.read(archive, hour, network, line => record_line(line, hour, network, edit counters))
   prove (flaw is some(:unreadable(_))) == requests.read_line returned :unreadable(_)
   flaw
 }

@@ -4,13 +4,14 @@ import ./archives { HostName, Version }
 import ./days as daily
 import ./report
 import ./sample_stores { archive, bees, february }
-import ./samples { checksum, hour, line, release, rules_json, with_releases }
+import ./samples { checksum, hour, line, outage, release, rules_json, with_outages, with_releases }
 
 with Fs, Disk, FileInfo, FileControl = FakeDisk.new()
 
 // Counts "bees" as if it had been released in this hour.
-fn counted(sources: [Archive], at: Str, days: Days = 1) -> Episode {
-  network = rules.parse(with_releases([release("bees", "Field", "{at}:59:59Z")]))
+fn counted(sources: [Archive], at: Str, days: Days = 1, outages: [Text] = []) -> Episode {
+  source = with_releases([release("bees", "Field", "{at}:59:59Z")], with_outages(outages))
+  network = rules.parse(source)
   count(sources, network, hour(at).date, hour(at).date, days)[0]
 }
 
@@ -60,6 +61,16 @@ test "an episode's window can reach back past the first date that there is" {
   expect episode.gaps.map(gap => "{gap.first} {gap.last}") == ["0000-01-01T00 0000-01-02T04"]
 }
 
+test "a log from an outage still counts, and marks the episode if it's unfetched, damaged or unreadable" {
+  a = archive(:a, [bees("2027-02-01T00", 0, 100), ("2027-02-01T03", "junk\n")], ["2027-02-01T04"])
+  io.remove(a.path_of(a.versions()[1]))
+  io.save(a.path_of(a.versions()[2]), "damage")
+  episode = counted([a], "2027-02-01T00", outages: [outage("a", "2027-02-01T00", "2027-02-01T04")])
+  expect episode.status is :incomplete and episode.figures.downloads == 1
+  expect episode.gaps.map(gap => gap.flaw)
+    is [:absent(:not_fetched), :absent(:damaged), :unreadable(_)]
+}
+
 // ## A slow model
 
 // Hours since February began. They're at the edges of days and of each other's periods.
@@ -86,6 +97,11 @@ data Sent { host: HostName, slot: Slot, who: Who, file: File, scrap: Scrap }
 
 fn written(number: Int) -> Text { "2027-02-0{1 + number / 24}T{(number % 24).zero_pad(2)}" }
 
+data Down { host: HostName, one_end: Slot, other_end: Slot }
+
+fn Down.first(self) -> Int { slots[min(@one_end, @other_end)] }
+fn Down.last(self) -> Int { slots[max(@one_end, @other_end)] }
+
 data Scene {
   sent: List<Sent>,
   tides_released: Slot,
@@ -95,6 +111,7 @@ data Scene {
   missing_from_b: Slot?,  // along with the hour after it
   junk_in_a: Slot?,
   newest: Slot?,  // if it's before the last
+  downs: List<Down> = [],
 }
 
 fn Scene.released(self, file: File) -> Int {
@@ -148,7 +165,8 @@ fn Scene.lacking(self, file: File) -> List<Text> {
   for number in released - released % window_sizes[@size]..released + 24 * @days {
     if not @has_log(:a, number) { break }
     if @junk_in_a is some(slot) and slots[slot] == number { lacking.push("a {written(number)}") }
-    if not @has_log(:b, number) { lacking.push("b {written(number)}") }
+    is_down = @downs.any(down => down.host is :b and down.first() <= number <= down.last())
+    if not @has_log(:b, number) and not is_down { lacking.push("b {written(number)}") }
   }
 
   lacking.sorted()
@@ -167,7 +185,9 @@ fn logs_in(gap: Gap) -> List<Text> {
 fn check_against_model(scene: Scene) {
   releases =
     File.all.map(file => release(file.episode, "Coast", "{written(scene.released(file))}:00:00Z"))
-  source = rules_json.replace(": 24", ": {window_sizes[scene.size]}")
+  outages =
+    scene.downs.map(down => outage(down.host.name, written(down.first()), written(down.last())))
+  source = with_outages(outages).replace(": 24", ": {window_sizes[scene.size]}")
   network = rules.parse(with_releases(releases, source))
   sources = HostName.all.map(host => scene.stored(host))
   episodes = count(sources, network, february(1), february(3), scene.days)

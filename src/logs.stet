@@ -4,6 +4,7 @@ import ./archives { Absence, Archive, HostName }
 import ./hours { Hour }
 import ./ledger { Entry }
 import ./requests
+import ./rules { Rules }
 
 pub data BadLines { count: Int, first_number: Int, first_reason: Text }
 pub type Flaw = absent(Absence) | unreadable(BadLines)
@@ -54,7 +55,7 @@ pub fn gaps_within(gaps: [Gap], from: Int, until: Int) -> List<Gap> {
 
 // Returns what the log lacks, if anything. Each line goes to `record`, which returns why it can't
 // be read, if it can't.
-pub fn read(archive: Archive, hour: Hour, record: fn([u8]) -> Text?) -> Flaw? {
+pub fn read(archive: Archive, hour: Hour, network: Rules, record: fn([u8]) -> Text?) -> Flaw? {
   // A log that opens is read to its end.
   claim if succeeds {
     after Archive.open_log(_, _) returned opened {
@@ -62,7 +63,12 @@ pub fn read(archive: Archive, hour: Hour, record: fn([u8]) -> Text?) -> Flaw? {
     }
   }
 
-  log = archive.open_log(hour) catch Absence(absence) { return :absent(absence) }
+  log = archive.open_log(hour) catch Absence(absence) {
+    // A host that's down writes no log. One that it did list may hold downloads, outage or not.
+    if absence is :not_listed and network.is_down(archive.host, hour) { return none }
+    return :absent(absence)
+  }
+
   var line_number = 0, bad_lines: BadLines? = none
   log.each_line(line => {
     // Every line is passed on, just as it's written.
