@@ -109,6 +109,9 @@ pub fn Archive.versions(self) -> List<Version> {
     .sorted_by(version => version.hour)
 }
 
+// Whether a log is on record for this hour, fetched or not.
+pub spec fn Archive.lists(self, hour: Hour) -> Bool { @current(hour) is not none }
+
 // Whether a log is on record for the hour with this number, or a later one.
 pub spec fn Archive.reaches(self, number: Int) -> Bool {
   any hour, _ in @index.current { hour.number() >= number }

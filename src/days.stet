@@ -8,7 +8,8 @@ import ./archives { Archive }
 import ./hours { Hour, midnight, window_start }
 import ./ledger as ledgers { Credit, Entry, Ledger, Stretch }
 import ./logs {
-  Flaw, Gap, add_gap, has_only_read, is_accounted_for, met_flaw, was_absent, was_opened, was_read,
+  Flaw, Gap, add_gap, has_only_read, is_accounted_for, is_excused, met_flaw, was_absent, was_opened,
+  was_read,
 }
 import ./requests
 import ./rules { Rules }
@@ -60,17 +61,18 @@ pub fn count(sources: [Archive], network: Rules, first: time.Date, last: time.Da
   claim if succeeds {
     every day in result {
       day.is_complete()
-        == not met_flaw(window_start(midnight(day.date), length), midnight(day.date) + 24)
+        == not met_flaw(window_start(midnight(day.date), length), midnight(day.date) + 24, network)
     }
   }
 
   // Every host's log is read for every one of those hours, unless it's absent and the day is
-  // marked.
+  // marked, or the host was down and listed none.
   claim if succeeds {
     every day in result, archive in sources, hour: Hour {
       if window_start(midnight(day.date), length) <= hour.number() < midnight(day.date) + 24 {
         was_opened(archive, hour.number())
-          or (was_absent(archive, hour.number()) and not day.is_complete())
+          or (was_absent(archive, hour.number())
+            and (not day.is_complete() or is_excused(archive, hour, network)))
       }
     }
   }
@@ -103,7 +105,7 @@ pub fn count(sources: [Archive], network: Rules, first: time.Date, last: time.Da
 
     invariant has_only_read(midnight(start), now)
     invariant is_accounted_for(sources, midnight(start), now)
-    invariant tally.gaps.is_empty() == not met_flaw(window_start(now, length), now)
+    invariant tally.gaps.is_empty() == not met_flaw(window_start(now, length), now, network)
     invariant tally.is_at_midnight(now, network) and grew_by_reads(Ledger {}, tally.ledger)
     invariant days.size == max(0, now - midnight(first)) / 24
     invariant every i, day in days { midnight(day.date) == midnight(first) + 24 * i }
@@ -111,7 +113,7 @@ pub fn count(sources: [Archive], network: Rules, first: time.Date, last: time.Da
     invariant every day in days { day.has_figures_of(tally.ledger) }
     invariant every day in days {
       day.is_complete()
-        == not met_flaw(window_start(midnight(day.date), length), midnight(day.date) + 24)
+        == not met_flaw(window_start(midnight(day.date), length), midnight(day.date) + 24, network)
     }
 
     day = count_day(sources, date, network, edit tally)
@@ -138,7 +140,7 @@ fn count_day(sources: [Archive], date: time.Date, network: Rules, edit tally: Ta
   claim if succeeds {
     result.date == date
       and is_accounted_for(sources, begin, end)
-      and result.is_complete() == (began_whole and not met_flaw(begin, end))
+      and result.is_complete() == (began_whole and not met_flaw(begin, end, network))
       and tally.has_gaps_of(begin, end, began_whole, network)
   }
 
@@ -165,7 +167,7 @@ fn count_day(sources: [Archive], date: time.Date, network: Rules, edit tally: Ta
       and is_accounted_for(sources, begin, now)
     invariant tally.has_gaps_of(begin, now, began_whole, network)
     invariant day.gaps.is_empty()
-      == (settled == begin or (began_whole and not met_flaw(begin, settled)))
+      == (settled == begin or (began_whole and not met_flaw(begin, settled, network)))
     invariant grew_by_reads((old tally).ledger, tally.ledger)
     invariant tally.ledger.is_in_step(tally.window, now, settled, network)
     invariant day.has_figures_of(tally.ledger)
@@ -230,14 +232,14 @@ fn read_hour(sources: [Archive], hour: Hour, network: Rules, edit tally: Tally, 
   claim has_only_read(now, now + 1) and day.has_same_figures(old day)
   claim if succeeds {
     is_accounted_for(sources, now, now + 1)
-      and tally.gaps.is_empty() == (began_whole and not met_flaw(now, now + 1))
+      and tally.gaps.is_empty() == (began_whole and not met_flaw(now, now + 1, network))
       and tally.has_taken_in(now, old tally, network)
   }
 
   for at, archive in sources {
     invariant has_only_read(now, now + 1) and day.has_same_figures(old day)
     invariant is_accounted_for(sources[..at], now, now + 1)
-    invariant tally.gaps.is_empty() == (began_whole and not met_flaw(now, now + 1))
+    invariant tally.gaps.is_empty() == (began_whole and not met_flaw(now, now + 1, network))
     invariant tally.has_taken_in(now, old tally, network)
 
     flaw = read_log(archive, hour, network, edit tally, edit day) else continue
@@ -256,7 +258,7 @@ fn read_log(
   spec now = hour.number()
   claim has_only_read(now, now + 1) and day.has_same_figures(old day)
   claim if succeeds { was_opened(archive, now) or was_absent(archive, now) }
-  claim if succeeds { (result is not none) == met_flaw(now, now + 1) }
+  claim if succeeds { (result is not none) == met_flaw(now, now + 1, network) }
   claim if succeeds { tally.has_taken_in(now, old tally, network) }
   claim tally.gaps == (old tally).gaps
 

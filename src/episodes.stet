@@ -8,8 +8,8 @@ import ./archives { Archive }
 import ./hours { Hour, window_start }
 import ./ledger { Entry, Ledger }
 import ./logs {
-  Flaw, Gap, add_gap, has_only_read, is_accounted_for, is_in_gap, met_flaw, was_absent, was_opened,
-  was_read,
+  Flaw, Gap, add_gap, has_only_read, is_accounted_for, is_excused, is_in_gap, met_flaw, was_absent,
+  was_opened, was_read,
 }
 import ./periods { Counter, Days, Figures, Period }
 import ./requests
@@ -44,8 +44,8 @@ spec fn Episode.has_true_figures(self, period: Period, network: Rules) -> Bool {
   }
 }
 
-spec fn Episode.has_true_status(self, period: Period, sources: [Archive]) -> Bool {
-  if met_flaw(period.lead_in, period.end) {
+spec fn Episode.has_true_status(self, period: Period, sources: [Archive], network: Rules) -> Bool {
+  if met_flaw(period.lead_in, period.end, network) {
     @status is :incomplete
   } else if is_reached(sources, period.end - 1) {
     @status is :complete
@@ -74,12 +74,13 @@ pub fn count(
   claim if succeeds {
     every episode in result {
       period = Period(episode.release.hour, days, length)
-      episode.has_true_figures(period, network) and episode.has_true_status(period, sources)
+      episode.has_true_figures(period, network)
+        and episode.has_true_status(period, sources, network)
     }
   }
 
   // Every host's log is asked for, for each of an episode's hours up to the newest. None is lacking
-  // if the episode is complete.
+  // if the episode is complete, unless the host was down and listed none.
   claim if succeeds {
     every episode in result, archive in sources, hour: Hour {
       start = episode.release.hour.number()
@@ -88,6 +89,7 @@ pub fn count(
         was_opened(archive, now)
           or (episode.status is not :complete
             and (was_absent(archive, now) or not is_reached(sources, now)))
+          or (was_absent(archive, now) and is_excused(archive, hour, network))
       }
     }
   }
@@ -121,7 +123,7 @@ pub fn count(
   for at, release in releases {
     invariant has_only_read(hours.earliest.number(), next)
       and hours.earliest.number() <= next <= on_record
-    invariant grew_by_flaws([], all_gaps)
+    invariant grew_by_flaws([], all_gaps, network)
     invariant are_up_to_date(counters, network)
     invariant every later in releases {
       if counters.get(later.episode) is some(counter) {
@@ -140,7 +142,7 @@ pub fn count(
       min(past.end, on_record) <= next
         and is_accounted_for(sources, past.lead_in, min(past.end, on_record))
         and episode.has_true_figures(past, network)
-        and episode.has_true_status(past, sources)
+        and episode.has_true_status(past, sources, network)
     }
 
     period = Period(release.hour, days, network.window_hours)
@@ -158,10 +160,11 @@ pub fn count(
     prove gaps.is_empty() or is_in_gap(gaps, gaps[0].first.number())
     prove every hour: Hour {
       now = hour.number()
-      is_in_gap(gaps, now) == (period.lead_in <= now < period.end and met_flaw(now, now + 1))
+      is_in_gap(gaps, now)
+        == (period.lead_in <= now < period.end and met_flaw(now, now + 1, network))
     }
 
-    prove gaps.is_empty() == not met_flaw(period.lead_in, period.end)
+    prove gaps.is_empty() == not met_flaw(period.lead_in, period.end, network)
     status: Status = if not gaps.is_empty() {
       :incomplete
     } else if until < period.end {
@@ -208,7 +211,7 @@ fn read_hours(
   claim has_only_read(from, until)
   claim if succeeds {
     is_accounted_for(sources, from, until)
-      and grew_by_flaws(old gaps, gaps)
+      and grew_by_flaws(old gaps, gaps, network)
       and grew_by_reads(old counters, counters, network)
   }
 
@@ -216,7 +219,8 @@ fn read_hours(
     hour = Hour.from_number(now)
     for at, archive in sources {
       invariant is_accounted_for(sources[..at], now, now + 1)
-      invariant grew_by_flaws(old gaps, gaps) and grew_by_reads(old counters, counters, network)
+      invariant grew_by_flaws(old gaps, gaps, network)
+        and grew_by_reads(old counters, counters, network)
 
       flaw = read_log(archive, hour, network, edit counters) else continue
       add_gap(edit gaps, Gap { host: archive.host, first: hour, last: hour, flaw })
@@ -233,7 +237,7 @@ fn read_log(
   spec now = hour.number()
   claim has_only_read(now, now + 1)
   claim if succeeds { was_opened(archive, now) or was_absent(archive, now) }
-  claim if succeeds { (result is not none) == met_flaw(now, now + 1) }
+  claim if succeeds { (result is not none) == met_flaw(now, now + 1, network) }
   claim if succeeds { grew_by_reads(old counters, counters, network) }
 
   flaw = logs.read(archive, hour, network, line => record_line(line, hour, network, edit counters))

@@ -56,6 +56,11 @@ pub fn gaps_within(gaps: [Gap], from: Int, until: Int) -> List<Gap> {
 // Returns what the log lacks, if anything. Each line goes to `record`, which returns why it can't
 // be read, if it can't.
 pub fn read(archive: Archive, hour: Hour, network: Rules, record: fn([u8]) -> Text?) -> Flaw? {
+  // Whatever the rules say, a log that's on record is never passed over in silence.
+  claim if succeeds and result is none and archive.lists(hour) {
+    was_opened(archive, hour.number())
+  }
+
   // A log that opens is read to its end.
   claim if succeeds {
     after Archive.open_log(_, _) returned opened {
@@ -92,10 +97,17 @@ fn pass_on(line: [u8], record: fn([u8]) -> Text?) -> Text? { record(line) }
 
 // ## What claims can say of the logs that a function has read
 
-// Whether a log of an hour in `from..until` couldn't be opened, or had a line that couldn't be
-// read.
-pub spec fn met_flaw(from: Int, until: Int) -> Bool {
-  (any Archive.open_log(_, hour) failed _ { from <= hour.number() < until })
+// Whether the host was down in this hour, and has no log on record for it.
+pub spec fn is_excused(archive: Archive, hour: Hour, network: Rules) -> Bool {
+  network.is_down(archive.host, hour) and not archive.lists(hour)
+}
+
+// Whether a log of an hour in `from..until` couldn't be opened and isn't excused, or had a line
+// that couldn't be read.
+pub spec fn met_flaw(from: Int, until: Int, network: Rules) -> Bool {
+  (any Archive.open_log(archive, hour) failed _ {
+    from <= hour.number() < until and not is_excused(archive, hour, network)
+  })
     or (any requests.read_line(_, hour, _) returned :unreadable(_) {
       from <= hour.number() < until
     })

@@ -20,7 +20,7 @@ spec fn Tally.is_at_midnight(self, now: Int, network: Rules) -> Bool {
 // `begin` are known only by `began_whole`.
 spec fn Tally.has_gaps_of(self, begin: Int, now: Int, began_whole: Bool, network: Rules) -> Bool {
   began = window_start(now, network.window_hours)
-  @gaps.is_empty() == (not met_flaw(began, now) and (began > begin or began_whole))
+  @gaps.is_empty() == (not met_flaw(began, now, network) and (began > begin or began_whole))
 }
 
 // Whether the window has received all that the ledger has for it, up to and including this hour.

@@ -1,9 +1,9 @@
 // What the helpers of `count` claim, and its loops keep true.
 part of episodes
 
-spec fn grew_by_flaws(had: [Gap], has: [Gap]) -> Bool {
+spec fn grew_by_flaws(had: [Gap], has: [Gap], network: Rules) -> Bool {
   every hour: Int {
-    is_in_gap(has, hour) == (is_in_gap(had, hour) or met_flaw(hour, hour + 1))
+    is_in_gap(has, hour) == (is_in_gap(had, hour) or met_flaw(hour, hour + 1, network))
   }
 }
 
