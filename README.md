@@ -80,6 +80,21 @@ See example/rules.json.
 | `other_files` | Optional endings of paths that aren't episodes, such as covers, and need no remark |
 | `editions` | Each file's `episode`, `path`, length in `seconds`, and `audio`: the bytes from each `start` up to but not including its `end`. The rest is headers and artwork |
 | `releases` | Optional. Each has an `episode`, its `show`, and when it was `published` (RFC 3339). The episode needs an edition, and can be released only once |
+| `outages` | Optional. Each has a `host`, `a` or `b`, and the UTC hours `from` and `to` in which it was down, including both |
+
+## Outages
+A host that's down writes no logs, and nor did one before you signed with it. Write those hours in
+the rules, as the `!` remarks give them:
+
+    "outages": [{"host": "b", "from": "2026-10-01T03", "to": "2026-10-01T07"}]
+
+- If that host listed no log for one of those hours, it doesn't count as missing. It gets no remark,
+  and makes no day or episode incomplete. Missing hours on either side are still remarked on.
+- A log that the host did list is treated as usual. Its downloads count, and it's marked if it
+  hasn't been fetched, is damaged or has an unreadable line.
+- Outages may come in any order, overlap and be years long. One that ends before it begins is refused.
+- They change neither `sync` nor the store's newest hour, so an episode whose hours go past that is
+  still running.
 
 ## What a host serves
 - `GET /logs.json` gives `{"logs": [{"hour": "2026-12-01T00", "sha256": "…"}]}`, oldest first, with
@@ -110,10 +125,12 @@ episode in a window, on one day or on two. A report reads both hosts' logs for e
 start of the day's first window, and judges every line that isn't blank. *Only tested:* splitting a
 log into lines.
 
-**Marking a day.** A day is incomplete exactly when a log of one of those hours couldn't be opened,
-or had an unreadable line. A log is passed over only if it wasn't listed, has no file or failed its
-checksum. A report succeeds only if all of its days are complete. *Only tested:* computing the
-checksum, which hours and reasons the remarks give, and printing the figures and the marks.
+**Marking a day.** A day is incomplete exactly when a log of one of those hours couldn't be opened
+and isn't excused, or had an unreadable line. A log is excused exactly when it wasn't listed and the
+rules have its own host down in its own hour. A log is passed over only if it wasn't listed, has no
+file or failed its checksum. A report succeeds only if all of its days are complete. *Only tested:*
+computing the checksum, which hours and reasons the remarks give, and printing the figures and the
+marks.
 
 **An episode's figures.** The episodes that are counted are those released on the dates asked for.
 Each one's downloads are exactly those that the lines read had earned by the end of its period and
@@ -123,10 +140,10 @@ splitting a log into lines, that an episode from midnight has the sum of its dai
 500 episodes take at most twice as long as a report.
 
 **An episode's status.** It's incomplete exactly when a log of one of those hours couldn't be
-opened, or had an unreadable line. Otherwise it's running exactly when its hours go past the newest.
-If it's complete, both hosts' logs were opened for all of its hours. The command succeeds only if
-every episode is complete, and it calls nobody and saves nothing. *Only tested:* which hours and
-reasons the remarks give, and printing the figures and the marks.
+opened and isn't excused, or had an unreadable line. Otherwise it's running exactly when its hours go
+past the newest. If it's complete, both hosts' logs were opened or excused for all of its hours. The
+command succeeds only if every episode is complete, and it calls nobody and saves nothing. *Only
+tested:* which hours and reasons the remarks give, and printing the figures and the marks.
 
 **A show's line.** Its median and its listeners come from all of its complete episodes, and from no
 other. The median is the lower one, and no listener counts twice. *Only tested:* putting episodes
@@ -145,8 +162,9 @@ from unknown paths.
 the fewest bytes that meet the threshold for that audio and length: at least one, and at most all.
 The robots, the releases and the window's length are the file's, and windows run end to end from
 1970-01-05. A repeated path is refused, as is an episode that's released twice or has no edition.
-*Only tested:* the file's field names and defaults, undoing a path's percent escapes, finding a
-release's hour from its time, and which other values are refused.
+A host is down in just the hours that the file gives for that host, including both ends. *Only
+tested:* the file's field names and defaults, undoing a path's percent escapes, finding a release's
+hour from its time, reading an outage's hours, and which other values are refused.
 
 **Replaced logs.** Sync records each listed log whose hour is over, and no other, before it fetches
 any. That takes the hour's earlier version out of the index. Counting opens only the version that
