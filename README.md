@@ -92,7 +92,7 @@ the rules, as the `!` remarks give them:
   and makes no day or episode incomplete. Missing hours on either side are still remarked on.
 - A log that the host did list is treated as usual. Its downloads count, and it's marked if it
   hasn't been fetched, is damaged or has an unreadable line.
-- Outages may come in any order, overlap and be years long. One that ends before it begins is refused.
+- Outages may come in any order, overlap and be years long, but can't end before they begin.
 - They change neither `sync` nor the store's newest hour, so an episode whose hours go past that is
   still running.
 
@@ -139,9 +139,9 @@ each once. Both hosts' logs are asked for, for each of its hours up to the newes
 splitting a log into lines, that an episode from midnight has the sum of its daily figures, and that
 500 episodes take at most twice as long as a report.
 
-**An episode's status.** It's incomplete exactly when a log of one of those hours couldn't be
-opened and isn't excused, or had an unreadable line. Otherwise it's running exactly when its hours go
-past the newest. If it's complete, both hosts' logs were opened or excused for all of its hours. The
+**An episode's status.** It's incomplete exactly when a log of one of those hours couldn't be opened
+and isn't excused, or had an unreadable line. Otherwise it's running exactly when its hours go past
+the newest. If it's complete, both hosts' logs were opened or excused for all of its hours. The
 command succeeds only if every episode is complete, and it calls nobody and saves nothing. *Only
 tested:* which hours and reasons the remarks give, and printing the figures and the marks.
 
