@@ -114,49 +114,51 @@ the rules, as the `!` remarks give them:
   unreadable. Logs aren't compressed.
 
 ## What's proved and what's tested
-Each part says what's proved, and then where the proof stops. What lies beyond that is only tested.
-No proof says that a command finishes, or doesn't fail. src/ledger.stet states the rules of
-counting, and src/periods.stet which downloads are a period's.
+Each part says what's proved, and then where the proof stops. What lies beyond that is only tested,
+and so is all printing, including the hours and reasons that the remarks give. No proof says that a
+command finishes, or doesn't fail. src/ledger.stet states the rules of counting, and
+src/periods.stet which downloads are a period's.
+
+**Reading the logs.** The store's index has the logs that syncs have seen listed, so after a failed
+listing a host may have more. A log is left unread only if it isn't in the index, has no file or
+fails its checksum. It's then *lacking*, unless it's excused. A log with an unreadable line is
+lacking too. A log is *excused* exactly when it isn't in the index and the rules have its own host
+down in its own hour. *Only tested:* computing the checksum, splitting a log into lines, and that
+every line that isn't blank gets judged.
 
 **A day's figures.** A day's figure for an episode is exactly the number of downloads that the lines
 read had earned on that day. One is earned when enough different bytes of one edition's audio have
 reached one listener in one window of the clock, from whichever hosts. No listener has two of an
-episode in a window, on one day or on two. A report reads both hosts' logs for every hour from the
-start of the day's first window, and judges every line that isn't blank. *Only tested:* splitting a
-log into lines.
+episode in a window, on one day or on two. A report looks for both hosts' logs for each of the day's
+hours, from the start of its first window.
 
-**Marking a day.** A day is incomplete exactly when a log of one of those hours couldn't be opened
-and isn't excused, or had an unreadable line. A log is excused exactly when it wasn't listed and the
-rules have its own host down in its own hour. A log is passed over only if it wasn't listed, has no
-file or failed its checksum. A report succeeds only if all of its days are complete. *Only tested:*
-computing the checksum, which hours and reasons the remarks give, and printing the figures and the
-marks.
+**Marking a day.** A day is incomplete exactly when a log of one of its hours is lacking. A report
+exits with 0 only if all of its days are complete.
 
 **An episode's figures.** The episodes that are counted are those released on the dates asked for.
 Each one's downloads are exactly those that the lines read had earned by the end of its period and
 not by its start, under the same rule as a day's. Its listeners are just the tokens behind those,
-each once. Both hosts' logs are asked for, for each of its hours up to the newest. *Only tested:*
-splitting a log into lines, that an episode from midnight has the sum of its daily figures, and that
-500 episodes take at most twice as long as a report.
+each once. Both hosts' logs are looked for in each of its hours, up to the store's newest hour.
+*Only tested:* that an episode from midnight has the sum of its daily figures, and that 500 episodes
+take at most twice as long as a report.
 
-**An episode's status.** It's incomplete exactly when a log of one of those hours couldn't be opened
-and isn't excused, or had an unreadable line. Otherwise it's running exactly when its hours go past
-the newest. If it's complete, both hosts' logs were opened or excused for all of its hours. The
-command succeeds only if every episode is complete, and it calls nobody and saves nothing. *Only
-tested:* which hours and reasons the remarks give, and printing the figures and the marks.
+**An episode's status.** It's incomplete exactly when one of those logs is lacking. Otherwise it's
+running exactly when its hours go past the newest. If it's complete, both hosts' logs were opened or
+excused for all of its hours. The command exits with 0 only if every episode is complete, and it
+calls nobody and saves nothing.
 
 **A show's line.** Its median and its listeners come from all of its complete episodes, and from no
-other. The median is the lower one, and no listener counts twice. *Only tested:* putting episodes
-into their shows, their order, and printing the line.
+other. The median is the lower one, and no listener counts twice. *Only tested:* putting each
+episode into its show, once and in order.
 
-**A log's line.** A line that decodes is credited exactly when its time is one that its log may
-hold, and it's a GET that got 200 or 206, with a body, for an edition's path, with a listener token,
-and not from a robot. It's credited to that listener and edition, with its body's bytes from its
-offset, or from 0 for a 200. A 206 with no offset, or bytes that end beyond any file, make such a
-line unreadable. A line that doesn't decode, or whose time is too far off, is never credited, and is
-unreadable unless it's found to be one to skip. *Only tested:* finding that from its status, method
-and agent, the names and formats of a line's fields, bytes that aren't UTF-8, and telling covers
-from unknown paths.
+**A log's line.** A well-formed line is credited exactly when its time is one that its log may hold,
+and it's a GET that got 200 or 206, with a body, for an edition's path, with a listener token, and
+not from a robot. It's credited to that listener and edition, with its body's bytes from its offset,
+or from 0 for a 200. A 206 with no offset, or bytes that end beyond any file, make such a line
+unreadable. A line that's found to be malformed, or whose time is too far off, is never credited:
+it's either skipped or unreadable. *Only tested:* which lines are malformed, which of those are
+skipped, telling covers from unknown paths, and reading a line's fields, including bytes that aren't
+UTF-8. REVIEWS.md has a case in which two tokens are read as one.
 
 **The rules.** Each edition has the episode, path and audio of its entry in the rules file. It needs
 the fewest bytes that meet the threshold for that audio and length: at least one, and at most all.
@@ -168,9 +170,10 @@ hour from its time, reading an outage's hours, and which other values are refuse
 
 **Replaced logs.** Sync records each listed log whose hour is over, and no other, before it fetches
 any. That takes the hour's earlier version out of the index. Counting opens only the version that
-the index has, and a report saves nothing. A version's file is removed only if another is current
-and has arrived. *Only tested:* that the clock is read before a host is asked, how the store's files
-are named, and that a report reads the index that sync saved.
+the index has, and a report saves nothing. When sync clears away replaced logs, it removes one only
+if another version is current and has arrived. *Only tested:* that no other step of a sync removes a
+log, that the clock is read before a host is asked, how the store's files are named, and that a
+report reads the index that sync saved.
 
 **A host's URL.** Sync records, fetches or removes a host's logs only after it has had that host's
 listing and saved the URL that it came from. It saves one only if the store had none for that host,
@@ -182,9 +185,9 @@ and that a refusal stops both hosts.
 log of every hour that it recorded. *Only tested:* looking for the local copy, rechecking it, and
 turning problems into messages and an exit code.
 
-**Not proved at all** are telling the two hosts apart, paging, downloading, retrying, time limits
-and locking. They're tested against fake hosts, with network faults, a failing disk, crashes, power
-cuts and two runs at once. The figures, the marks and the printed report are also compared with slow
-models, on generated input.
+**Not proved at all** are telling the two hosts apart, paging, downloading and saving a log,
+retrying, time limits and locking. They're tested against fake hosts, with network faults, a failing
+disk, crashes, power cuts and two runs at once. The figures, the marks and the printed report are
+also compared with slow models, on generated input.
 
 **Checked on every run:** each log's checksum, when it's fetched and again before it's counted.
