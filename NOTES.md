@@ -1,10 +1,7 @@
 # Notes
 
 ## Open questions
-- Should an outage also excuse a log that its host did list? The ticket says that an outage's hours
-  get no `!` remark. But a log that's listed exists, and may hold downloads, as when a host fails
-  partway through an hour. Hiding that it's unfetched, damaged or unreadable would break rules 6, 8
-  and 10, so it's still marked. An outage excuses only the hours for which no log was listed.
+None.
 
 ## Rules that must always hold
 1. An episode counts when enough audio of one edition reached one listener, and only then.
@@ -22,7 +19,8 @@
 10. An episode is never shown as complete, or used in its show's line, while a log that could change
     its figures is missing.
 11. Nobody counts twice in one figure of listeners.
-12. An outage excuses only its own host, and only its own hours.
+12. An outage excuses only its own host, and only those of its hours for which that host listed no
+    log.
 
 ## Other rules
 - A download belongs to the hour, and so the day, in which it reached the threshold.
