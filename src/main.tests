@@ -1072,15 +1072,9 @@ fn sync_from(a: Str, b: Str, options: Str = "") -> CommandResult {
 
 test "a sync with the URLs swapped doesn't destroy a log that has expired" {
   with_hosts(() => {
-    hour = "2027-02-01T05"
-    listeners: [Str] = ["ann", "bo", "cy"]
-    publish_quiet_day()
-    Peers.publish("a", hour, listeners.map(who => line(hour, who, "/bees.mp3", 0, 100)).join(""))
-    publish_bees("b", hour, "di", 0, 100)
-    expect run_command(sync_command).exit_code == 0
-
+    _ = sync_four_downloads()
     Peers.expire_all()
-    publish_bees("b", hour, "di", 0, 100)
+    publish_bees("b", "2027-02-01T05", "di", 0, 100)
     swapped = sync_from("b", "a")
     expect sync_and_report() == CommandResult { stdout: "2027-02-01  4 downloads\n  bees: 4\n" }
     expect swapped.exit_code == 2
@@ -1241,6 +1235,45 @@ test "of two first syncs at once with the URLs either way round, just one is acc
     pairs = [("a", "b"), ("b", "a")]
     runs = simulate(only: [], () => tasks.map(pairs, ((a, b)) => sync_from(a, b)))
     expect runs.map(ran => ran.exit_code).sorted() == [0, 2]
+  })
+}
+
+// ## Replaced logs
+
+// Syncs a day with three downloads in host a's log for 05:00 and one in b's, and returns a's log.
+fn sync_four_downloads() -> Text {
+  hour = "2027-02-01T05"
+  listeners: [Str] = ["ann", "bo", "cy"]
+  log = listeners.map(who => line(hour, who, "/bees.mp3", 0, 100)).join("")
+  publish_quiet_day()
+  Peers.publish("a", hour, log)
+  publish_bees("b", hour, "di", 0, 100)
+  expect run_command(sync_command).exit_code == 0
+  log
+}
+
+test "a log that another account's empty one replaces is named and kept, and can be put back" {
+  with_hosts(() => {
+    hour = "2027-02-01T05"
+    good = sync_four_downloads()
+    Peers.publish("a", hour, "")
+    mistaken = run_command(sync_command)
+    expect read_file(stored_path("a", hour, good)) == good
+    expect mistaken == CommandResult {
+      stdout: "host a: 1 fetched, 23 unchanged\nhost b: 0 fetched, 24 unchanged\n",
+      stderr: "podcount: host a: replacing {hour}, whose checksum was {checksum(good)}\n",
+    }
+
+    Peers.expire_all()
+    expect sync_and_report() == CommandResult { stdout: "2027-02-01  1 download\n  bees: 1\n" }
+
+    // These are the steps that README.md gives.
+    index = read_file("store/a/index.json") else panic("a sync saves the index")
+    entry = "\"{hour}\":\""
+    write_file("store/a/index.json", index.replace(entry + checksum(""), entry + checksum(good)))
+    restored = CommandResult { stdout: "2027-02-01  4 downloads\n  bees: 4\n" }
+    expect run_command(report_command) == restored
+    expect sync_and_report() == restored
   })
 }
 
