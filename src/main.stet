@@ -6,10 +6,12 @@
 // HOST_B_TOKEN are their tokens, if they need any.
 import cli
 import client
+import file_changes
 import io
 import system
 import tasks
 import time
+import web
 import ./archives { HostName }
 import ./days
 import ./episodes
@@ -55,6 +57,17 @@ const exit_bad_setup: u8 = 2
 const exit_io_failed: u8 = 3
 
 fn run_sync(store: Path, options: sync.Options) -> u8 {
+  // It can save a whole file, but can't remove, rename or cut one, unless it was never finished.
+  claim never uses files except [
+    files.read,
+    io.lock,
+    io.make_folders,
+    io.save,
+    io.sync,
+    web.Client.download_with_progress,
+    file_changes.remove_temps,
+  ]
+
   log_hosts = hosts.configured() catch e { return io.report(exit_bad_setup, "podcount: {e}") }
   io.make_folders(store)
   _lock = io.lock("{store}/")

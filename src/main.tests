@@ -1277,6 +1277,65 @@ test "a log that another account's empty one replaces is named and kept, and can
   })
 }
 
+type Downloads = Int where 0 <= it <= 2
+
+// A sync in which a host lists just one log, and has expired any other.
+data Listing { host: HostName, is_later: Bool, downloads: Downloads, is_served: Bool }
+type Listings = List<Listing> where it.size <= 8
+
+test "whatever is listed, each replacement is named, no log is lost and no replaced one counts" (
+  listings: Listings,
+) {
+  with_hosts(() => {
+    var current = Map<(HostName, Text), Text>(), fetched = Map<Text, Text>()
+    for listing in listings {
+      host = listing.host
+      hour = if listing.is_later { "2027-02-01T06" } else { "2027-02-01T05" }
+      log = List
+        .filled_by(listing.downloads, n => bees_at("{hour}:00:00", "{host} {hour} {n}"))
+        .join("")
+      Peers.expire_all()
+      Peers.publish(host.name, hour, log)
+      downloads = Behavior {
+        path: "/logs/",
+        response: if listing.is_served { :ok } else { :status(403) },
+      }
+
+      set_peer_behavior(host.name, downloads)
+
+      told =
+        run_command(sync_command).stderr.lines().filter(text => text.contains("replacing")).join("")
+      if current.get((host, hour)) is some(earlier) and earlier != log {
+        expect told
+          == "podcount: host {host}: replacing {hour}, whose checksum was {checksum(earlier)}"
+      } else {
+        expect told == ""
+      }
+
+      current[(host, hour)] = log
+      if listing.is_served { fetched[stored_path(host.name, hour, log)] = log }
+      for file, contents in fetched { expect read_file(file) == contents }
+
+      counting = current.filter_map(
+        (key, text) => fetched.get(stored_path(key.0.name, key.1, text))?.count("\n")
+      )
+      expect run_command(report_command).stdout.starts_with("2027-02-01  {counting.sum()} download")
+    }
+  })
+}
+
+test "whatever cuts a sync short, it has named any log that it replaced, and kept it" {
+  with_hosts(() => {
+    Peers.publish("a", "2027-02-01T10", "old")
+    expect run_command(sync_command).exit_code == 0
+    index = read_file("store/a/index.json")
+    Peers.publish("a", "2027-02-01T10", "new")
+    ran = simulate(() => run_command(sync_command))
+    if read_file("store/a/index.json") != index { expect ran.stderr.contains(checksum("old")) }
+    expect read_file(stored_path("a", "2027-02-01T10", "old")) == "old"
+  })
+}
+
 // ## Failures and races
 
 // Ann's download has been synced, and host a then replaces its log with one that has Bo's.
