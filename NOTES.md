@@ -21,6 +21,7 @@ None.
 11. Nobody counts twice in one figure of listeners.
 12. An outage excuses only its own host, and only those of its hours for which that host listed no
     log.
+13. No sync deletes a log that was fetched, and a replaced one never counts.
 
 ## Other rules
 - A download belongs to the hour, and so the day, in which it reached the threshold.
@@ -38,7 +39,9 @@ None.
 - A failed listing marks no day. Until a sync gets a host's whole listing, a log that it has
   replaced still counts, and only sync's exit code tells.
 - A log stops counting as soon as a sync has listed its replacement, even if that can't be fetched.
-  Its file is removed once the replacement has arrived. No other log is ever removed.
+  If its host lists it again, it's the current version again, and counts.
+- Sync names a log just before it saves the index that replaces it, even if that log was never
+  fetched. If the save fails, the log still counts, and the next sync names it again.
 - A listing is used only if all of its pages arrive and make sense.
 - A log whose hour isn't over is left for a later sync.
 - A log that has left its listing is only looked at by `--recheck`, which asks the host for it if

@@ -96,6 +96,31 @@ the rules, as the `!` remarks give them:
 - They change neither `sync` nor the store's newest hour, so an episode whose hours go past that is
   still running.
 
+## Replaced logs
+When a host lists a new checksum for an hour, the earlier version stops counting, even if the new
+one can't be fetched. Sync says so on standard error, which doesn't change its exit code:
+
+    podcount: host a: replacing 2026-12-01T05, whose checksum was 3f3e2a34…
+
+A wrong token, a move or a stale listing can replace a good log in this way, and sync can't tell
+that from a true replacement. So it never deletes a log that it has fetched. Every version stays in
+the store, as `HOST/HOUR.CHECKSUM.jsonl`, and `HOST/index.json` says which one counts.
+
+Say that December 1 had 4 downloads, until a test account's token replaced a's log for 05:00, which
+held three of them. To bring the day back to 4:
+
+1. Put the token or the URL right, or wait for a fresh listing, and sync again. Going back to an
+   earlier URL needs `--moved a`. This restores each hour that the host still lists. For one that it
+   has expired, go on.
+2. Take the good version's checksum from the message of the sync that replaced it. If that's lost,
+   `ls -l DIR/a/2026-12-01T05.*.jsonl` shows the hour's versions, and when each was fetched.
+3. While no sync is running, make a backup of `DIR/a/index.json`. Then find `"2026-12-01T05":"…"` in
+   the index, and put the good checksum, all 64 digits, in place of the one that's there.
+4. Run `report`, which shows 4 again. Later syncs leave that hour alone unless the host lists it.
+
+The mistaken sync may also have added hours that the store didn't have, and it doesn't name those.
+If the real host doesn't list one, take its entry out of the index, so that it shows as missing.
+
 ## What a host serves
 - `GET /logs.json` gives `{"logs": [{"hour": "2026-12-01T00", "sha256": "…"}]}`, oldest first, with
   checksums in lower-case hex. If it adds `"more": true`, the next page is `/logs.json?after=HOUR`.
@@ -169,13 +194,13 @@ tested:* the file's field names and defaults, undoing a path's percent escapes, 
 hour from its time, reading an outage's hours, and which other values are refused.
 
 **Replaced logs.** Sync records each listed log whose hour is over, and no other, before it fetches
-any. That takes the hour's earlier version out of the index. Counting opens only the version that
-the index has, and a report saves nothing. When sync clears away replaced logs, it removes one only
-if another version is current and has arrived. *Only tested:* that no other step of a sync removes a
-log, that the clock is read before a host is asked, how the store's files are named, and that a
-report reads the index that sync saved.
+any. That takes the hour's earlier version out of the index, and sync warns of each such version
+first. Counting opens only the version that the index has, and a report saves nothing. Sync can save
+whole files and clear away unfinished ones, and has no other way to remove or change a file. *Only
+tested:* that no save overwrites a good log, that the clock is read before a host is asked, how the
+store's files are named, and that a report reads the index that sync saved.
 
-**A host's URL.** Sync records, fetches or removes a host's logs only after it has had that host's
+**A host's URL.** Sync records or fetches a host's logs only after it has had that host's whole
 listing and saved the URL that it came from. It saves one only if the store had none for that host,
 or the same one, or `--moved` names the host. *Only tested:* turning a URL into the checksum that
 stands for it, saving that and reading it back, refusing the other host's URL, accepting a good one,

@@ -1,6 +1,7 @@
 // The local copy of one host's logs, in a folder of the store. Its index says which version of each
 // hour's log is current, and each version's file is named by its checksum. So saving the index
-// retires a replaced log at once, whether or not its replacement can be fetched.
+// retires a replaced log at once, whether or not its replacement can be fetched. Its file stays,
+// since the replacement may be a mistake.
 import codec
 import file_changes
 import io
@@ -96,7 +97,7 @@ pub fn Archive.note_listed(edit self, listed: [Version]) {
   io.save("{@folder}/index.json", json.encode(@index))
 }
 
-fn Archive.current(self, hour: Hour) -> Version? {
+pub fn Archive.current(self, hour: Hour) -> Version? {
   Version { hour, sha256: try @index.current.get(hour) }
 }
 
@@ -128,11 +129,6 @@ pub fn Archive.newest_hour(self) -> Hour? {
 
 pub fn Archive.path_of(self, version: Version) -> Path {
   "{@folder}/{version.hour}.{version.sha256}.jsonl"
-}
-
-fn version_named(file_name: Str) -> Version? {
-  [hour, checksum, "jsonl"] = file_name.split('.').list() else return none
-  Version { hour: try Hour.read(hour), sha256: try Checksum.of(checksum) }
 }
 
 pub fn Archive.has_copy(self, version: Version) -> Bool { io.exists(@path_of(version)) }
@@ -180,21 +176,4 @@ pub fn Archive.save_resume_point(self, hour: Hour) { io.save("{@folder}/resume.t
 // Removes what's left of any download that was killed.
 pub fn Archive.remove_unfinished(self) {
   if file_changes.remove_temps(@folder) > 0 { io.sync(@folder) }
-}
-
-// Removes each replaced version whose replacement has arrived.
-pub fn Archive.remove_replaced(self) {
-  claim before io.remove(removed, _) {
-    last version_named returned some(version)
-      and removed == @path_of(version)
-      and @current(version.hour) is some(current)
-      and current != version
-      and last Archive.has_copy(self, current) returned true
-  }
-
-  for name in io.list_names(@folder) {
-    version = version_named(name) else continue
-    current = @current(version.hour) else continue
-    if version != current and @has_copy(current) { io.remove(@path_of(version)) }
-  }
 }

@@ -29,21 +29,15 @@ test "a log can be read once it's listed and fetched, and outlasts its listing" 
   expect read_log() == "first"
 }
 
-test "a replaced log is retired at once, and removed when its replacement arrives" {
+test "a replaced log is retired at once, and kept when its replacement arrives" {
   list([version_of("first")])
   fetch("first")
   list([version_of("second")])
   expect read_log() fails Absence.not_fetched
-  archive = open("store", :a)
-  archive.remove_replaced()
-  expect archive.has_copy(version_of("first"))
 
   fetch("second")
-  io.save("store/a/notes.txt", "not a log")
-  archive.remove_replaced()
   expect read_log() == "second"
-  expect io.list_names("store/a")
-    == ["2027-03-01T09.{checksum("second")}.jsonl", "index.json", "notes.txt"]
+  expect open("store", :a).is_intact(version_of("first"))
 }
 
 test "a log that's changed on the disk isn't read" {

@@ -53,9 +53,10 @@ test "sync reads every page, and later fetches only late and replaced logs" {
     Peers.publish("b", "2026-06-01T00", "late")
     expect run_command(sync_command) == CommandResult {
       stdout: "host a: 1 fetched, 12 unchanged\nhost b: 1 fetched, 0 unchanged\n",
+      stderr: "podcount: host a: replacing 2027-02-01T10, whose checksum was {checksum("first")}\n",
     }
 
-    expect read_file(stored_path("a", "2027-02-01T10", "first")) is none
+    expect read_file(stored_path("a", "2027-02-01T10", "first")) == "first"
     expect read_file(stored_path("a", "2027-02-01T10", "second")) == "second"
   })
 }
@@ -1114,7 +1115,7 @@ test "whatever URLs are given, a host's logs come only from its first, or from w
       Peers.publish(site.name, hour, site.name)
     }
 
-    var homes = Map<HostName, Site>()
+    var homes = Map<HostName, Site>(), fetched = Set<Text>()
     for attempt in attempts {
       is_refused = attempt.a == attempt.b or any host in HostName.all, owner, home in homes {
         if owner == host {
@@ -1135,8 +1136,12 @@ test "whatever URLs are given, a host's logs come only from its first, or from w
       listed = HostName.all.filter(host => attempt.down != attempt.site_of(host))
       expect ran.exit_code == if listed.size == 2 { 0 } else { 1 }
       for host in listed { homes[host] = attempt.site_of(host) }
-      expect stored_files().keys().filter(file => file.ends_with(".jsonl")).sorted()
-        == homes.map((host, home) => stored_path(host.name, hour, home.name)).sorted()
+      for host, home in homes {
+        fetched.add(stored_path(host.name, hour, home.name))
+        expect read_file("store/{host}/index.json")?.contains(checksum(home.name)) == true
+      }
+
+      expect Set.of(stored_files().keys().filter(file => file.ends_with(".jsonl"))) == fetched
     }
   })
 }
@@ -1428,11 +1433,18 @@ test "whatever cuts a download off, none of it stays behind once its log is repl
   with_hosts(() => {
     Peers.publish("a", "2027-02-01T10", "first")
     _ = simulate(() => run_command(sync_command))
+    var kept: List<Text> = [
+      stored_path("a", "2027-02-01T10", "second"),
+      "store/a/address.txt",
+      "store/a/index.json",
+    ]
+    first = stored_path("a", "2027-02-01T10", "first")
+    if read_file(first) == "first" { kept.push(first) }
+
     Peers.publish("a", "2027-02-01T10", "second")
     expect run_command(sync_command).exit_code == 0
     files = main_host().edit_disk(disk => disk.files.keys())
-    expect files.filter(file => file.starts_with("store/a/")).sorted()
-      == [stored_path("a", "2027-02-01T10", "second"), "store/a/address.txt", "store/a/index.json"]
+    expect files.filter(file => file.starts_with("store/a/")).sorted() == kept.sorted()
   })
 }
 

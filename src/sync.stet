@@ -104,7 +104,6 @@ fn update(host: LogHost, store: Path, options: Options, edit outcome: Outcome) {
     Archive.note_listed,
     LogHost.download,
     Archive.save_resume_point,
-    Archive.remove_replaced,
     Archive.remove_unfinished,
   ]
 
@@ -116,17 +115,22 @@ fn update(host: LogHost, store: Path, options: Options, edit outcome: Outcome) {
       and LogHost.list returned _
   }
 
-  // No log is recorded or removed until then, and no other URL is asked for any.
+  // No log is recorded until then, and no other URL is asked for any.
   claim before Archive.note_listed(archive, _) {
-    archive.host == host.name and Archive.remember_address returned _
-  }
-
-  claim before Archive.remove_replaced(archive) {
     archive.host == host.name and Archive.remember_address returned _
   }
 
   claim before LogHost.list(asked) { asked.address == host.address }
   claim before LogHost.download(asked, _, _, _) { asked.address == host.address }
+
+  // A log is named before it's replaced, so a sync that fails or is killed can't do that unnoticed.
+  claim before Archive.note_listed(archive, noted) {
+    every version in noted {
+      if archive.current(version.hour) is some(earlier) and earlier != version {
+        warn_of_replacing(host.name, earlier) called
+      }
+    }
+  }
 
   // A replacement is on record before it's fetched, so a failure can't leave the old log counting.
   claim before LogHost.download(_, _, _, _) { Archive.note_listed returned _ }
@@ -165,11 +169,20 @@ fn update(host: LogHost, store: Path, options: Options, edit outcome: Outcome) {
 
   // A log of an hour that isn't over is only a part, and would make its day look complete.
   finished = listed.filter(version => version.hour.end() <= asked_at)
+  for version in finished {
+    earlier = archive.current(version.hour) else continue
+    if earlier != version { warn_of_replacing(host.name, earlier) }
+  }
+
   archive.note_listed(finished)
   wanted = if options.recheck { archive.versions() } else { finished }
   fetch_missing(host, archive, wanted, options, edit outcome)
-  archive.remove_replaced()
   archive.remove_unfinished()
+}
+
+fn warn_of_replacing(host: HostName, earlier: Version) {
+  checksum = system.unquoted_line(earlier.sha256)
+  Log.line("podcount: host {host}: replacing {earlier.hour}, whose checksum was {checksum}")
 }
 
 fn fetch_missing(
