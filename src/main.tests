@@ -380,6 +380,8 @@ test "two URLs are refused exactly when they spell one address" {
     ["https://a.example/x", "https://A.Example./x/", "https://a.example//%78//"],
     ["https://a.example/x?k=1", "https://a.example/x/?k=%31"],
     ["https://a.example/x?k=2"],
+    ["https://a.example/x?k=caf%E8", "https://a.example/x?k=caf%e8"],
+    ["https://a.example/x?k=caf%E9"],
     ["https://a.example/X"],
     ["https://a.example:8443/x"],
     ["https://b.example/x"],
@@ -1186,6 +1188,20 @@ test "a URL may be spelled another way, and its key is never printed or stored" 
     }
 
     expect stored_files().all((name, contents) => not concat([name, contents]).contains("esame"))
+  })
+}
+
+test "a URL has changed if its query differs only in a byte that isn't UTF-8" {
+  with_hosts(() => {
+    account = "HOST_A_URL={peer_address("a")}/?account="
+    Peers.publish("a", "2027-02-01T05", "log")
+    expect run_command("{account}caf%E8 {sync_command}").exit_code == 0
+
+    Peers.publish("a", "2027-02-01T05", "")
+    had = (Peers.requests_so_far(), stored_files())
+    expect run_command("{account}{each("caf%E9", "caf%EF%BF%BD")} {sync_command}").exit_code == 2
+    expect (Peers.requests_so_far(), stored_files()) == had
+    expect run_command("{account}caf%e8 {sync_command}").exit_code == 0
   })
 }
 
