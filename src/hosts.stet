@@ -121,9 +121,3 @@ fn LogHost.save_log(self, version: Version, file: Path) {
 }
 
 fn timed_out(take reason: error.Sentence) -> error.Error { error.failed(reason, :timed_out, :peer) }
-
-test "an address has the checksum that existing stores remember" {
-  spelled = `{"host":"a.example","unusual_port":8443,"folders":["eA=="],`
-    + `"query":[{"name":"k","value":"1"}]}`
-  expect address_of("https://A.example:8443/x/?k=1").checksum() == codec.hex(sha256.sha256(spelled))
-}

@@ -1,0 +1,44 @@
+test "an address has the checksum that existing stores remember" {
+  spelled = `{"host":"a.example","unusual_port":8443,"folders":["eA=="],`
+    + `"query":[{"name":"k","value":"1"}]}`
+  expect address_of("https://A.example:8443/x/?k=1").checksum() == codec.hex(sha256.sha256(spelled))
+}
+
+fn checksum_with(query: Str) -> Checksum {
+  address_of(any_url("https://a.example/?{query}") else panic("the test gives a URL")).checksum()
+}
+
+fn escaped(bytes: [u8]) -> Text { bytes.map(byte => "%{codec.hex([byte])}").join("") }
+
+test "any query that's UTF-8 has the checksum that existing stores remember" (
+  drawn: List<urls.Param>,
+) {
+  params = drawn + [urls.Param { name: "k", value: each("", "café", "\u{fffd}", "%E8") }]
+  query =
+    params.map(param => json.object().put("name", param.name).put("value", param.value).finish())
+  remembered = json.object().put("host", "a.example").raw("folders", "[]").raw_list("query", query)
+  expect checksum_with(urls.build_query(params)) == codec.hex(sha256.sha256(remembered.finish()))
+}
+
+test "whatever bytes a query holds, it's one address in any spelling, and no other query's" (
+  drawn: List<u8>,
+) {
+  var parts = Set<List<u8>>()
+  for byte in 0..256 {
+    part = drawn + [u8(byte)]
+    parts.add(part)
+
+    // These are the texts that might be used to stand for those bytes.
+    for text in [part.utf8_lossy(), escaped(part), codec.base64(part)] {
+      parts.add(copy text.bytes)
+    }
+  }
+
+  shape = each("@=1", "k=@", "j=%ff&k=@")
+  var seen = Set<Checksum>()
+  for part in parts {
+    checksum = checksum_with(shape.replace("@", escaped(part)))
+    expect checksum == checksum_with(shape.replace("@", part.percent_encode()))
+    expect seen.add(checksum)
+  }
+}
