@@ -22,6 +22,7 @@ None.
 12. An outage excuses only its own host, and only those of its hours for which that host listed no
     log.
 13. No sync deletes a log that was fetched, and a replaced one never counts.
+14. URLs whose queries differ by more than spelling are never taken for one.
 
 ## Other rules
 - A download belongs to the hour, and so the day, in which it reached the threshold.
@@ -54,6 +55,8 @@ None.
   one machine aren't noticed.
 - A URL is never printed, and the store keeps only its SHA-256, in the host's address.txt. A new
   query, such as a new key, is a new URL.
+- Two queries are one if their names and values are the same bytes, in the same order, once their
+  escapes are undone. A `+` spells a space, and `?k` spells `?k=`.
 - If a host's address.txt is damaged or can't be read, that host isn't synced, the other can't move,
   and sync exits with 3. Removing the file makes the store take that URL from its next sync.
 - Only a GET that got 200 or 206 delivers anything. A path's query is ignored, so each edition needs

@@ -17,7 +17,8 @@ The store remembers each host's URL from the first sync that lists that host, wh
 store is its next. If a URL then differs by more than its spelling, sync calls neither host, changes
 nothing and exits with 2. `--moved a` or `--moved b`, or both, accepts a host's new URL, which
 replaces the old once its listing arrives. Its stored logs carry on as usual. A URL that's
-remembered for the other host is refused even then.
+remembered for the other host is refused even then. An older store may need `--moved` once for a URL
+whose query has escaped bytes that aren't UTF-8.
 
 `--log-timeout` limits each log's whole download, retries included. It's a whole number of seconds,
 at least 1, and 600 by default. A log that runs over has timed out, as has one whose host falls

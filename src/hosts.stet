@@ -42,16 +42,21 @@ data Address is Json {
   unusual_port: u16?,
   folders: List<List<u8>>,
   query: List<urls.Param>,
+  query_bytes: List<urls.ByteParam>?,  // only if they aren't UTF-8, so that `query` can't hold them
 }
 
 fn address_of(url: Url) -> Address {
   parts = urls.parse(url) else fail error.other("a host's URL isn't valid")
   path = parts.path.bytes.percent_decode() else panic("a parsed path has valid escapes")
+  query = parts.query else ""
+  params = urls.parse_query_bytes(query, :ampersand)
+  is_text = params.all(param => param.name.utf8() is not none and param.value.utf8() is not none)
   Address {
     host: parts.normalized_host() else fail error.other("a host's name isn't valid"),
     unusual_port: if parts.port is some(80 | 443) { none } else { parts.port },
     folders: path.split('/').filter(name => not name.is_empty()).map(name => copy name),
-    query: urls.parse_query(parts.query else ""),
+    query: urls.parse_query(query),
+    query_bytes: if is_text { none } else { params },
   }
 }
 
