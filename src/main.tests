@@ -934,6 +934,58 @@ test "both commands refuse a release that has no edition" {
   })
 }
 
+// ## Odd lines, in both commands
+
+// As `sent` for 05:00, with a token that's written just like this in the JSON.
+fn sent_to(token: Str, start: Int = 1000, end: Int = 7000) -> Text {
+  sent("12-01T05", "@", "tides", start, end).1.replace("@", token)
+}
+
+// Stores all of December 1, with these lines in host a's log for 05:00.
+fn store_release_day(lines: [Text]) {
+  write_rules(["tides"], [release("tides", "Coast", "2026-12-01T00:00:00Z")])
+  store_hours(:a, "12-01T00", "12-01T23", [("12-01T05", lines.join(""))])
+  store_hours(:b, "12-01T00", "12-01T23", [])
+}
+
+test "tokens that differ in half of a surrogate pair don't pool their scraps" {
+  with_hosts(() => {
+    store_release_day([sent_to(`u\udce8`, end: 4000), sent_to(`u\udce9`, start: 4000)])
+    stdout = """
+      2026-12-01  0 downloads  INCOMPLETE
+        ! host a, 2026-12-01T05: 2 lines can't be read, first line 1: its listener has half of a surrogate pair
+
+      """
+    expect run_command("report {december}") == CommandResult { exit_code: 1, stdout }
+  })
+}
+
+test "a token with half of a surrogate pair is nobody's, and marks its episode" {
+  with_hosts(() => {
+    tokens: [Str] = ["p", `u\udce8`, `\ud83dx`, `\ude00\ud83d`]
+    store_release_day(tokens.map(token => sent_to(token)))
+    ran = run_command("episodes {december} --days 1 --csv")
+    expect ran.stdout.ends_with("\nCoast,tides,2026-12-01T00,1,1,incomplete\n")
+    expect ran.exit_code == 1 and ran.stderr.contains("3 lines")
+  })
+}
+
+test "a whole pair or U+FFFD is good in a token, and a half is harmless elsewhere or if skipped" {
+  with_hosts(() => {
+    store_release_day([
+      sent_to(`u\ud83d\ude00`, end: 4000),
+      sent_to("u\u{1f600}", start: 4000),
+      sent_to(`v\ufffd`).replace("Player", `Caf\udce9`),
+      sent_to(`w\\udce8`),
+      sent_to(`x\udce8`).replace("206", "404"),
+      sent_to(`y\udce8`).replace("Player", "ExampleBot"),
+      sent_to(`z\udce8`).replace("GET", "HEAD"),
+    ])
+    expect run_command("report {december}")
+      == CommandResult { stdout: "2026-12-01  3 downloads\n  tides: 3\n" }
+  })
+}
+
 // ## Outages
 
 fn add_outages(outages: [Text]) {
