@@ -91,11 +91,14 @@ table Oddity      | field: Str     | value: Str                    | effect: Eff
   number_method   | "method"       | "1"                           | :spoils
   robot           | "agent"        | `"~ examplebot/2"`            | :rules_out
   latin_agent     | "agent"        | `"Caf~"`                      | :harmless
+  half_in_agent   | "agent"        | `"Caf\udce9"`                 | :harmless
   null_agent      | "agent"        | "null"                        | :harmless
   listed_robot    | "agent"        | `["ExampleBot"]`              | :spoils
   latin_listener  | "listener"     | `"ann~"`                      | :spoils
+  half_in_token   | "listener"     | `"ann\udce9"`                 | :spoils
   number_listener | "listener"     | "7"                           | :spoils
   latin_query     | "path"         | `"/bees.mp3?~"`               | :harmless
+  half_in_query   | "path"         | `"/bees.mp3?\ud83d"`          | :harmless
   null_path       | "path"         | "null"                        | :spoils
   far_time        | "time"         | `"2026-11-20T00:00:00Z"`      | :spoils
   latin_time      | "time"         | `"~"`                         | :spoils
@@ -153,6 +156,39 @@ test "any bytes beyond ASCII may be in an agent, and any that are UTF-8 in a tok
   in_token = read_line(good_line.bytes.replace("nn", bytes), at, rules)
   expect (in_token is :delivery(_)) == (bytes.utf8() is not none)
   expect in_token is :delivery(_) | :unreadable(_)
+}
+
+// A piece of a JSON string. In what it means, < and > are the two halves of a surrogate pair.
+table Piece           | written: Str | means: Str {
+  letters             | "ude00"      | "ude00"
+  backslash           | `\\`         | `\`
+  first_half          | `\ud83d`     | "<"
+  second_half         | `\uDE00`     | ">"
+  emoji               | "\u{1f600}"  | "<>"
+  latin_byte          | "~"          | "~"
+  replacement         | "\u{fffd}"   | "\u{fffd}"
+  escaped_replacement | `\ufffd`     | "\u{fffd}"
+}
+
+type Pieces = List<Piece> where it.size <= 3
+
+test "a line is credited to just the token that it spells, or is unreadable if that's no text" (
+  start: Pieces,
+  agent: Pieces,
+  is_name_escaped: Bool,
+) {
+  token = start + [each(Piece.all), each(Piece.all)]
+  line = good_line
+    .replace("listener", if is_name_escaped { `l\u0069stener` } else { "listener" })
+    .replace("ann", token.map(piece => piece.written).join(""))
+    .replace("Player", agent.map(piece => piece.written).join(""))
+
+  listener = token.map(piece => piece.means).join("").replace("<>", "\u{1f600}")
+  if listener.has('<') or listener.has('>') or listener.has('~') {
+    expect read_latin(line) is :unreadable(_)
+  } else {
+    expect read_latin(line) is :delivery(credited) and credited.listener == listener
+  }
 }
 
 test "a path that isn't UTF-8 is named with U+FFFD" {
