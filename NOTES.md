@@ -22,7 +22,8 @@ None.
 12. An outage excuses only its own host, and only those of its hours for which that host listed no
     log.
 13. No sync deletes a log that was fetched, and a replaced one never counts.
-14. URLs whose queries differ by more than spelling are never taken for one.
+14. Different listeners are never taken for one, nor are URLs whose queries differ by more than
+    spelling.
 
 ## Other rules
 - A download belongs to the hour, and so the day, in which it reached the threshold.

@@ -136,8 +136,9 @@ If the real host doesn't list one, take its entry out of the index, so that it s
 - A line that's a JSON object is skipped without remark, whatever else it holds, if its `status` is
   a whole number other than 200 and 206, its `method` is a string other than `GET`, or its `agent`
   is a known robot's. Any other malformed line is unreadable, and marks its day.
-- Bytes that aren't UTF-8 inside a string are read as U+FFFD, but in `listener` they make the line
-  unreadable. Logs aren't compressed.
+- Bytes that aren't UTF-8 inside a string are read as U+FFFD, as is an escaped half of a surrogate
+  pair, such as `\udce8`. But in `listener`, either makes the line unreadable.
+- Logs aren't compressed.
 
 ## What's proved and what's tested
 Each part says what's proved, and then where the proof stops. What lies beyond that is only tested,
@@ -184,7 +185,7 @@ or from 0 for a 200. A 206 with no offset, or bytes that end beyond any file, ma
 unreadable. A line that's found to be malformed, or whose time is too far off, is never credited:
 it's either skipped or unreadable. *Only tested:* which lines are malformed, which of those are
 skipped, telling covers from unknown paths, and reading a line's fields, including bytes that aren't
-UTF-8. REVIEWS.md has a case in which two tokens are read as one.
+UTF-8 and halves of surrogate pairs, and so that different tokens are never read as one.
 
 **The rules.** Each edition has the episode, path and audio of its entry in the rules file. It needs
 the fewest bytes that meet the threshold for that audio and length: at least one, and at most all.

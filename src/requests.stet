@@ -33,7 +33,8 @@ pub type Request =
 // Reads a line from the log for `hour`. The request belongs to that hour, whatever its own time.
 pub fn read_line(text: [u8], hour: Hour, network: Rules) -> Request {
   // A line is judged only if it's a request's JSON, from 6 hours before the hour until 5 minutes
-  // after it. Any other is unreadable, unless it shows that it couldn't have counted.
+  // after it, and its token has no half of a surrogate pair. Any other is unreadable, unless it
+  // shows that it couldn't have counted.
   spec is_set_aside = if is_ruled_out(text, network) {
     result is :excluded
   } else {
@@ -43,12 +44,17 @@ pub fn read_line(text: [u8], hour: Hour, network: Rules) -> Request {
   claim if decode(text) fails _ { is_set_aside }
   claim if decode(text) returns line {
     minute = line.time.micros().floor_div(60_000_000) - hour.number() * 60
-    if -360 <= minute < 65 { result == classify(line, network) } else { is_set_aside }
+    is_judged = -360 <= minute < 65 and not token_has_half_pair(line, text)
+    if is_judged { result == classify(line, network) } else { is_set_aside }
   }
 
   line = decode(text) catch e { return set_aside(text, "{e}", network) }
   if not hour.start() - max_before_hour <= line.time < hour.end() + max_after_hour {
     return set_aside(text, "its time is too far from the log's hour", network)
+  }
+
+  if token_has_half_pair(line, text) {
+    return set_aside(text, "its listener has half of a surrogate pair", network)
   }
 
   classify(line, network)
@@ -67,6 +73,15 @@ fn decode(text: [u8]) -> Line {
     if line.listener != json.decode<Line>(marked).listener { fail e }
     line
   }
+}
+
+data WrittenToken is Json { listener: json.RawJson }
+
+// An escaped half of a surrogate pair is read as U+FFFD too, so only `text` can tell them apart.
+fn token_has_half_pair(line: Line, text: [u8]) -> Bool {
+  if not (line.listener else "").contains("\u{fffd}") { return false }
+  written = json.decode<WrittenToken>(text.utf8_lossy()) catch _ { panic("the line was decoded") }
+  json.has_lone_surrogate(written.listener.text())
 }
 
 fn set_aside(text: [u8], reason: Str, network: Rules) -> Request {
