@@ -73,3 +73,13 @@ def check(kind, robots):
 
 
 check("numbered", [f"Crawler{number}/" for number in range(1000)])
+check("unrelated", [word() for _ in range(1000)])
+
+# Each of these is part of an agent, but for one character, so no quick look can rule it out.
+near_misses = []
+for agent in agents[:1000]:
+    start = rng.randrange(len(agent) - 30)
+    name = list(agent[start:start + 30])
+    name[rng.choice([0, 15, 29])] = rng.choice("!#$%&*+=?@")
+    near_misses.append("".join(name))
+check("nearly matching", near_misses)
