@@ -1,5 +1,6 @@
 // The network's rules file: its threshold, counting window, robots, editions, releases and outages.
 import json { Json }
+import extra/multi_search { Searcher }
 import ./archives { HostName }
 import ./hours { Hour }
 import ./spans { Span, covered }
@@ -47,7 +48,7 @@ pub type Rules {
   pub readonly editions: List<Edition>,
   pub readonly releases: List<Release>,
   edition_by_path: Map<List<u8>, Size>,  // unescaped
-  robots: List<Text>,                    // in lower case
+  robots: Searcher,                      // in lower case
   other_files: List<List<u8>>,           // unescaped, and in lower case
   outages: List<Outage>,
 }
@@ -186,10 +187,16 @@ pub fn parse(source: [u8]) -> Rules {
     editions,
     releases: file.checked_releases(),
     edition_by_path,
-    robots: file.robots.map(robot => robot.lower_ascii()),
+    robots: searcher_for(file.robots.map(robot => robot.lower_ascii())),
     other_files: file.other_files.map(ending => unescaped(ending).lower_ascii()),
     outages: file.outages,
   }
+}
+
+// A published list has hundreds of robots, so an agent is searched for all of them in one pass.
+fn searcher_for(names: [Text]) -> Searcher {
+  multi_search.compile(names.map(name => name.bytes), :first, ignore_case: false)
+    else panic("no name is empty, and their tables fit in 4 GB")
 }
 
 fn RulesFile.checked_releases(self) -> List<Release> {
@@ -230,10 +237,7 @@ pub fn Rules.episodes(self) -> List<Text> {
 // Returns the position in `editions` of the one that's served at this path.
 pub fn Rules.find_edition(self, path: Str) -> Size? { @edition_by_path.get(unescaped(path)) }
 
-pub fn Rules.is_robot(self, user_agent: Str) -> Bool {
-  agent = user_agent.lower_ascii()
-  @robots.any(robot => agent.contains(robot))
-}
+pub fn Rules.is_robot(self, user_agent: Str) -> Bool { @robots.has_match(user_agent.lower_ascii()) }
 
 // Whether the path is known not to be an episode, as with a cover or a feed.
 pub fn Rules.is_other_file(self, path: Str) -> Bool {

@@ -35,6 +35,23 @@ test "robots and other files are known in either case" {
   expect parse(rules_json.replace(".jpg", ".JPG")).is_other_file("/art/cover.jpg")
 }
 
+test "any of many robots is found, even if their names overlap, and there may be none" {
+  names = List.filled_by(1000, number => "\"Crawler{number}/\",").join("")
+    + `"FeedSpiderX", "edsp", "spider", "SPIDER", "cafébot"`
+  many = parse(rules_json.replace(`"ExampleBot"`, names))
+  for agent in [
+    "Crawler0/", "x cRAWLER999/1", "CrawlCrawler57/", "a FeedSpi", "my SPIDER", "CAFéBOT",
+  ] {
+    expect many.is_robot(agent)
+  }
+
+  for agent in ["Crawler1000/", "Crawler12", "Crawler 5/", "CAFÉBOT", ""] {
+    expect not many.is_robot(agent)
+  }
+
+  expect not parse(rules_json.replace(`"ExampleBot"`, "")).is_robot("ExampleBot")
+}
+
 test "a mistake in the rules is refused, with its place" {
   expect refusal("/bees.mp3", "/tides.mp3").contains("two editions have the path")
   expect refusal("/bees.mp3", "/bees.mp3?v=2").contains("editions[2].path")
