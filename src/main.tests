@@ -888,9 +888,7 @@ test "an episode's hours run from the start of its week's window to the end of i
       sent("12-02T01", "qr"),
     ]
     store_hours(:a, "11-30T00", "12-03T00", from_a, missing: ["11-30T02"])
-    no_offset = [sent("12-02T23", "s"), sent("12-03T00", "s")].map(
-      ((at, text)) => (at, text.replace(`"offset":1000,`, ""))
-    )
+    no_offset = [with_no_offset("12-02T23", "s"), with_no_offset("12-03T00", "s")]
     store_hours(:b, "11-30T00", "12-03T00", [sent("12-02T23", "p", start: 4000)] + no_offset)
 
     stdout = """
@@ -983,6 +981,67 @@ test "a whole pair or U+FFFD is good in a token, and a half is harmless elsewher
     ])
     expect run_command("report {december}")
       == CommandResult { stdout: "2026-12-01  3 downloads\n  tides: 3\n" }
+  })
+}
+
+fn with_no_offset(at: Str, listeners: Str) -> (Text, Text) {
+  (at, sent(at, listeners).1.replace(`"offset":1000,`, ""))
+}
+
+test "a remark that three hours share gives all of their unreadable lines" {
+  with_hosts(() => {
+    store_release_day([])
+    store_hours(
+      :a,
+      "12-01T00",
+      "12-01T23",
+      List.filled_by(3, n => with_no_offset("12-01T0{n}", "u")),
+    )
+    expect run_command("{each("report", "episodes --days 1")} {december}").stdout.ends_with(
+      "! host a, 2026-12-01T00 to 2026-12-01T02: 3 lines can't be read, first line 1: a 206 response has no offset\n"
+    )
+  })
+}
+
+test "a run of unreadable logs that's cut by a day's or a period's end has each part's total" {
+  with_hosts(() => {
+    write_rules(
+      ["tides", "dunes"],
+      [
+        release("tides", "Coast", "2026-12-01T00:00:00Z"),
+        release("dunes", "Coast", "2026-12-01T02:00:00Z"),
+      ],
+    )
+    one_line: [Str] = ["12-01T20", "12-01T21"]
+    two_lines: [Str] = ["12-01T22", "12-01T23", "12-02T00", "12-02T01", "12-02T02"]
+    from_a =
+      one_line.map(at => with_no_offset(at, "u")) + two_lines.map(at => with_no_offset(at, "uu"))
+    store_hours(:a, "12-01T00", "12-02T23", from_a)
+    store_hours(:b, "12-01T00", "12-02T23", [])
+
+    lines = "lines can't be read, first line 1: a 206 response has no offset"
+    daily = """
+      2026-12-01  0 downloads  INCOMPLETE
+        ! host a, 2026-12-01T20 to 2026-12-01T21: 2 {lines}
+        ! host a, 2026-12-01T22 to 2026-12-01T23: 4 {lines}
+      2026-12-02  0 downloads  INCOMPLETE
+        ! host a, 2026-12-02T00 to 2026-12-02T02: 6 {lines}
+
+      """
+    expect run_command("report {december} --to 2026-12-02")
+      == CommandResult { exit_code: 1, stdout: daily }
+
+    stdout = """
+      Coast  no complete episode
+        tides  2026-12-01T00  0 downloads, 0 listeners  INCOMPLETE
+          ! host a, 2026-12-01T20 to 2026-12-01T21: 2 {lines}
+          ! host a, 2026-12-01T22 to 2026-12-01T23: 4 {lines}
+        dunes  2026-12-01T02  0 downloads, 0 listeners  INCOMPLETE
+          ! host a, 2026-12-01T20 to 2026-12-01T21: 2 {lines}
+          ! host a, 2026-12-01T22 to 2026-12-02T01: 8 {lines}
+
+      """
+    expect run_command("episodes {december} --days 1") == CommandResult { exit_code: 1, stdout }
   })
 }
 
