@@ -259,3 +259,40 @@ test "a gap that began in an earlier episode's hours doesn't reorder the remarks
     newest: none,
   })
 }
+
+// ## Unreadable lines
+
+// The number of bad lines in each log, from 21:00 on February 1.
+type JunkLines = Int where 0 <= it <= 2
+type Junk = [JunkLines; 8]
+
+// Checks that each remark has the bad lines of its own hours, and that they cover `from..until`.
+fn check_totals(gaps: [Gap], lines: [(Text, Text)], from: Int, until: Int) {
+  var total = 0
+  for gap in gaps {
+    named = lines.count(((at, _)) => gap.first <= hour(at) <= gap.last)
+    expect report.describe_gaps([gap])[0].contains(": {named.with_noun("line")} can't be read")
+    total += named
+  }
+
+  expect total == lines.count(((at, _)) => written(from) <= at < written(until))
+}
+
+test "in both commands, a remark has every unreadable line of the hours that it names" (
+  junk: Junk,
+  size: WindowSize,
+  released: Slot,
+) {
+  var lines = List<(Text, Text)>()
+  for at, amount in junk { lines.grow_by(amount, (written(21 + at), "junk\n")) }
+
+  (start, window) = (slots[released], window_sizes[size])
+  source = with_releases([release("bees", "Field", "{written(start)}:00:00Z")])
+  network = rules.parse(source.replace(": 24", ": {window}"))
+  sources = [archive(:a, lines)]
+  episode = count(sources, network, february(1), february(3), 1)[0]
+  check_totals(episode.gaps, lines, start - start % window, start + 24)
+  for at, day in daily.count(sources, network, february(1), february(3)) {
+    check_totals(day.gaps, lines, 24 * at - 24 * at % window, 24 * at + 24)
+  }
+}
