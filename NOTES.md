@@ -67,6 +67,8 @@ None.
 - A listener token that's missing, blank or "-" is no token. Such requests, and those for unknown
   paths, don't make a day incomplete.
 - A log's readable lines count even if others are unreadable. Blank lines are skipped.
+- A host's adjoining logs share a remark if each has as many unreadable lines, and the first is at
+  the same place for the same reason. The remark gives their total, and each log's first line.
 - A status of 404.0 is a whole number, and "404" isn't. A line that repeats its status, method or
   agent is skipped for that field only if each of the values would have it skipped.
 - A sync waits for other runs on the same store, and `report` and `episodes` wait for a sync.

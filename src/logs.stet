@@ -9,9 +9,12 @@ import ./rules { Rules }
 pub data BadLines { count: Int, first_number: Int, first_reason: Text }
 pub type Flaw = absent(Absence) | unreadable(BadLines)
 
-// A run of hours whose logs are missing from one host, in whole or in part.
+// A run of hours whose logs are missing from one host, in whole or in part. `flaw` is that of each
+// log, and not their total, so it stays true when a run is joined or cut.
 pub data Gap { host: HostName, first: Hour, last: Hour, flaw: Flaw }
   where first.number() <= last.number()
+
+pub fn Gap.hour_count(self) -> Int { @last.number() - @first.number() + 1 }
 
 pub spec fn is_in_gap(gaps: [Gap], hour: Int) -> Bool {
   any gap in gaps { gap.first.number() <= hour <= gap.last.number() }

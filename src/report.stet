@@ -3,7 +3,7 @@ import csv
 import printf
 import ./days { Day }
 import ./episodes { Episode }
-import ./logs { Flaw, Gap }
+import ./logs { Gap }
 import ./shows { Show }
 
 // Each day has its total and its episodes that were downloaded, and then its remarks.
@@ -108,14 +108,14 @@ pub fn describe_gaps(gaps: [Gap]) -> List<Text> {
 
 fn describe_gap(gap: Gap) -> Text {
   hours = if gap.first == gap.last { "{gap.first}" } else { "{gap.first} to {gap.last}" }
-  "! host {gap.host}, {hours}: {describe_flaw(gap.flaw)}"
+  "! host {gap.host}, {hours}: {describe_flaw(gap)}"
 }
 
-fn describe_flaw(flaw: Flaw) -> Text {
-  match flaw {
+fn describe_flaw(gap: Gap) -> Text {
+  match gap.flaw {
     :absent(absence) => absence.message
     :unreadable(bad) => {
-      count = bad.count.with_noun("line", "lines")
+      count = (bad.count * gap.hour_count()).with_noun("line", "lines")
       "{count} can't be read, first line {bad.first_number}: {bad.first_reason}"
     }
   }
