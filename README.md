@@ -193,7 +193,8 @@ The robots, the releases and the window's length are the file's, and windows run
 1970-01-05. A repeated path is refused, as is an episode that's released twice or has no edition.
 A host is down in just the hours that the file gives for that host, including both ends. *Only
 tested:* the file's field names and defaults, undoing a path's percent escapes, finding a release's
-hour from its time, reading an outage's hours, and which other values are refused.
+hour from its time, reading an outage's hours, which other values are refused, and that counting
+with 1,000 robots takes at most twice as long as with one.
 
 **Replaced logs.** Sync records each listed log whose hour is over, and no other, before it fetches
 any. That takes the hour's earlier version out of the index, and sync warns of each such version
