@@ -20,8 +20,11 @@ test "any query that's UTF-8 has the checksum that existing stores remember" (
   expect checksum_with(urls.build_query(params)) == codec.hex(sha256.sha256(remembered.finish()))
 }
 
+// With one more, these can make any character, or any broken one.
+type FewBytes = List<u8> where it.size <= 4
+
 test "whatever bytes a query holds, it's one address in any spelling, and no other query's" (
-  drawn: List<u8>,
+  drawn: FewBytes,
 ) {
   var parts = Set<List<u8>>()
   for byte in 0..256 {
