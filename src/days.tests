@@ -3,8 +3,9 @@ import system { FakeDisk }
 import ./archives { HostName }
 import ./logs { BadLines }
 import ./report
+import ./sample_rules { SampleOutage, SampleRules, outage }
 import ./sample_stores { archive, bees, february }
-import ./samples { hour, line, outage, rules_json, with_outages }
+import ./samples { hour, line }
 
 with Fs, Disk, FileInfo, FileControl = FakeDisk.new()
 
@@ -12,9 +13,9 @@ fn counted(
   sources: [Archive],
   window_hours: Int,
   first: time.Day = 1,
-  outages: [Text] = [],
+  outages: [SampleOutage] = [],
 ) -> List<Day> {
-  network = rules.parse(with_outages(outages).replace(": 24", ": {window_hours}"))
+  network = SampleRules { window_hours, outages }.parsed()
   count(sources, network, february(first), february(3))
 }
 
@@ -77,7 +78,7 @@ test "a report is marked for a log that's missing from such a window, and not fr
 }
 
 test "a window can reach back past the first date that there is" {
-  network = rules.parse(rules_json.replace(": 24", ": {each(168, Int.max_value())}"))
+  network = SampleRules { window_hours: each(168, Int.max_value()) }.parsed()
   date = time.Date { year: 0, month: 1, day: 2 }
   [day] =
     count([archives.open("store", :a)], network, date, date) else panic("one day is asked for")
@@ -107,7 +108,7 @@ test "a robot's unreadable line marks its day once the rules no longer name that
   text = line("2026-11-20T00", "ann", "/bees.mp3", 0, 100, agent: "ExampleBot/2")
   sources = [archive(:a, [("2027-02-01T05", text)])]
   expect counted(sources, 24)[0].is_complete()
-  network = rules.parse(rules_json.replace("ExampleBot", "curl"))
+  network = SampleRules { robots: ["curl"] }.parsed()
   expect not count(sources, network, february(1), february(1))[0].is_complete()
 }
 
@@ -187,7 +188,7 @@ data Sent {
 
 data Down { host: HostName, one_end: Slot, other_end: Slot }
 
-fn Down.written(self) -> Text {
+fn Down.written(self) -> SampleOutage {
   ends = [@one_end.written(), @other_end.written()].sorted()
   outage(@host.name, ends[0], ends[1])
 }

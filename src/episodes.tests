@@ -3,15 +3,16 @@ import system { FakeDisk }
 import ./archives { HostName, Version }
 import ./days as daily
 import ./report
+import ./sample_rules { SampleOutage, SampleRules, outage, release }
 import ./sample_stores { archive, bees, february }
-import ./samples { checksum, hour, line, outage, release, rules_json, with_outages, with_releases }
+import ./samples { checksum, hour, line }
 
 with Fs, Disk, FileInfo, FileControl = FakeDisk.new()
 
 // Counts "bees" as if it had been released in this hour.
-fn counted(sources: [Archive], at: Str, days: Days = 1, outages: [Text] = []) -> Episode {
-  source = with_releases([release("bees", "Field", "{at}:59:59Z")], with_outages(outages))
-  network = rules.parse(source)
+fn counted(sources: [Archive], at: Str, days: Days = 1, outages: [SampleOutage] = []) -> Episode {
+  releases = [release("bees", "Field", "{at}:59:59Z")]
+  network = SampleRules { releases, outages }.parsed()
   count(sources, network, hour(at).date, hour(at).date, days)[0]
 }
 
@@ -55,8 +56,8 @@ test "blank lines, missing tokens and unknown paths don't mark an episode" {
 }
 
 test "an episode's window can reach back past the first date that there is" {
-  source = with_releases([release("bees", "Field", "0000-01-01T05:00:00Z")])
-  network = rules.parse(source.replace(": 24", ": {each(168, Int.max_value())}"))
+  releases = [release("bees", "Field", "0000-01-01T05:00:00Z")]
+  network = SampleRules { window_hours: each(168, Int.max_value()), releases }.parsed()
   episode = count([archive(:a, [])], network, hours.earliest.date, february(1), 1)[0]
   expect episode.gaps.map(gap => "{gap.first} {gap.last}") == ["0000-01-01T00 0000-01-02T04"]
 }
@@ -187,8 +188,7 @@ fn check_against_model(scene: Scene) {
     File.all.map(file => release(file.episode, "Coast", "{written(scene.released(file))}:00:00Z"))
   outages =
     scene.downs.map(down => outage(down.host.name, written(down.first()), written(down.last())))
-  source = with_outages(outages).replace(": 24", ": {window_sizes[scene.size]}")
-  network = rules.parse(with_releases(releases, source))
+  network = SampleRules { window_hours: window_sizes[scene.size], releases, outages }.parsed()
   sources = HostName.all.map(host => scene.stored(host))
   episodes = count(sources, network, february(1), february(3), scene.days)
 
@@ -287,8 +287,8 @@ test "in both commands, a remark has every unreadable line of the hours that it 
   for at, amount in junk { lines.grow_by(amount, (written(21 + at), "junk\n")) }
 
   (start, window) = (slots[released], window_sizes[size])
-  source = with_releases([release("bees", "Field", "{written(start)}:00:00Z")])
-  network = rules.parse(source.replace(": 24", ": {window}"))
+  releases = [release("bees", "Field", "{written(start)}:00:00Z")]
+  network = SampleRules { window_hours: window, releases }.parsed()
   sources = [archive(:a, lines)]
   episode = count(sources, network, february(1), february(3), 1)[0]
   check_totals(episode.gaps, lines, start - start % window, start + 24)

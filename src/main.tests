@@ -7,7 +7,8 @@ import server/scenarios {
 }
 import ./fake_hosts { FakeHosts }
 import ./hours { Hour }
-import ./samples { checksum, line, outage, release, rules_json, with_outages, with_releases }
+import ./sample_rules { SampleOutage, SampleRules, outage, release, ten_minute_editions }
+import ./samples { checksum, line }
 
 with scenarios
 with Peers = FakeHosts.new()
@@ -27,10 +28,12 @@ fn with_hosts(scene: fn()) {
     main,
     autostart: false,
     settings: variables,
-    files: [("rules.json", rules_json)],
+    files: [("rules.json", SampleRules {}.written())],
     scene,
   )
 }
+
+fn write_rules(sample: SampleRules) { write_file("rules.json", sample.written()) }
 
 fn stored_path(host: Str, hour: Str, contents: Str) -> Text {
   "store/{host}/{hour}.{checksum(contents)}.jsonl"
@@ -235,7 +238,7 @@ test "a host that trickles a log holds up sync, and so a report, for just ten mi
     settings: variables,
     beside: fake_hosts.serve_trickle,
     () => {
-      write_file("rules.json", rules_json)
+      write_rules(SampleRules {})
       began = Clock.now()
       syncing = start_command(sync_command)
       wait(90s)
@@ -583,7 +586,7 @@ test "a request that's filed before its own midnight counts, and is remarked on,
 
 test "a request is in the window of its log's hour" {
   with_hosts(() => {
-    write_file("rules.json", rules_json.replace(": 24", ": 1"))
+    write_rules(SampleRules { window_hours: 1 })
     store_log(:a, "2027-02-01T06", [
       bees_at("2027-02-01T05:59:50", "ann", 0, 30),
       bees_at("2027-02-01T05:30:00", "bo"),
@@ -681,7 +684,7 @@ test "a report needs a store, rules and days in order" {
 // ## Episodes
 
 fn release_bees() {
-  write_file("rules.json", with_releases([release("bees", "Field", "2027-02-01T00:00:00Z")]))
+  write_rules(SampleRules { releases: [release("bees", "Field", "2027-02-01T00:00:00Z")] })
 }
 
 test "episodes counts what a sync fetched, and calls nobody and saves nothing" {
@@ -720,26 +723,6 @@ test "covering no episode is a success" {
 
 const december = "--store store --rules rules.json --from 2026-12-01"
 
-// Each edition needs 6,000 bytes of its audio, which begins at 1,000.
-fn write_rules(files: [Str], releases: [Text], window_hours: Int = 24) {
-  editions = files.map(file => {
-    json.object()
-      .put("episode", file.trim_suffix("-low"))
-      .put("path", "/{file}.mp3")
-      .put("seconds", 600)
-      .raw_list("audio", [`{"start": 1000, "end": 61000}`])
-      .finish()
-  })
-
-  source = json.object()
-    .raw("threshold", `{"seconds": 60}`)
-    .raw_list("robots", [`"bot"`])
-    .put("window_hours", window_hours)
-    .raw_list("editions", editions)
-    .raw_list("releases", releases)
-  write_file("rules.json", source.finish())
-}
-
 // An hour of 2026, and a line for each of these one-letter listeners.
 fn sent(
   at: Str,
@@ -768,7 +751,9 @@ fn store_hours(host: HostName, first: Str, last: Str, lines: [(Text, Text)], mis
 
 test "a period begins in the hour of release, has 30 days by default, and changes no report" {
   with_hosts(() => {
-    write_rules(["tides", "tides-low"], [release("tides", "Coast", "2026-12-01T05:30:00-05:00")])
+    editions = ten_minute_editions(["tides", "tides-low"])
+    releases = [release("tides", "Coast", "2026-12-01T05:30:00-05:00")]
+    write_rules(SampleRules { robots: ["bot"], editions, releases })
     store_hours(:a, "12-01T00", "12-02T23", [
       sent("12-01T09", "p"),
       sent("12-01T09", "q", end: 4000),
@@ -809,19 +794,20 @@ test "a period begins in the hour of release, has 30 days by default, and change
 
 test "each show lists its covered episodes, and its line uses the complete ones" {
   with_hosts(() => {
-    write_rules(
-      ["tides", "reefs", "gulls", "crabs", "kelp", "dunes", "maps", "old", "trailer"],
-      [
-        release("dunes", "Coast", "2026-12-04T02:00:00Z"),
-        release("tides", "Coast", "2026-12-01T00:00:00Z"),
-        release("reefs", "Coast", "2026-12-01T12:00:00Z"),
-        release("gulls", "Coast", "2026-12-01T12:59:59Z"),
-        release("crabs", "Coast", "2026-12-01T23:00:00Z"),
-        release("kelp", "Coast", "2026-12-02T12:00:00Z"),
-        release("maps", "Attic", "2026-12-03T06:00:00Z"),
-        release("old", "Barn", "2026-12-01T00:30:00+01:00"),
-      ],
-    )
+    editions = ten_minute_editions([
+      "tides", "reefs", "gulls", "crabs", "kelp", "dunes", "maps", "old", "trailer",
+    ])
+    releases = [
+      release("dunes", "Coast", "2026-12-04T02:00:00Z"),
+      release("tides", "Coast", "2026-12-01T00:00:00Z"),
+      release("reefs", "Coast", "2026-12-01T12:00:00Z"),
+      release("gulls", "Coast", "2026-12-01T12:59:59Z"),
+      release("crabs", "Coast", "2026-12-01T23:00:00Z"),
+      release("kelp", "Coast", "2026-12-02T12:00:00Z"),
+      release("maps", "Attic", "2026-12-03T06:00:00Z"),
+      release("old", "Barn", "2026-12-01T00:30:00+01:00"),
+    ]
+    write_rules(SampleRules { editions, releases })
     store_hours(:a, "12-01T00", "12-04T05", [
       sent("12-01T03", "pr"),
       sent("12-01T03", "m", "old"),
@@ -880,7 +866,9 @@ test "each show lists its covered episodes, and its line uses the complete ones"
 
 test "an episode's hours run from the start of its week's window to the end of its period" {
   with_hosts(() => {
-    write_rules(["tides"], [release("tides", "Coast", "2026-12-01T00:00:00Z")], window_hours: 168)
+    editions = ten_minute_editions(["tides"])
+    releases = [release("tides", "Coast", "2026-12-01T00:00:00Z")]
+    write_rules(SampleRules { window_hours: 168, editions, releases })
     from_a = [
       sent("11-30T20", "p", end: 4000),
       sent("11-30T20", "r"),
@@ -904,7 +892,9 @@ test "an episode's hours run from the start of its week's window to the end of i
 
 test "an episode is incomplete, and not just running, if one host is behind the other" {
   with_hosts(() => {
-    write_rules(["tides"], [release("tides", "Coast", "2026-12-01T01:00:00Z")])
+    editions = ten_minute_editions(["tides"])
+    releases = [release("tides", "Coast", "2026-12-01T01:00:00Z")]
+    write_rules(SampleRules { editions, releases })
     store_hours(:a, "12-01T00", "12-01T03", [sent("12-01T03", "p")])
     store_hours(:b, "12-01T00", "12-01T01", [])
     stdout = """
@@ -919,13 +909,12 @@ test "an episode is incomplete, and not just running, if one host is behind the 
 
 test "both commands refuse a release that has no edition" {
   with_hosts(() => {
-    write_rules(
-      ["tides"],
-      [
-        release("tides", "Coast", "2026-12-01T01:00:00Z"),
-        release("reefs", "Coast", "2026-12-02T01:00:00Z"),
-      ],
-    )
+    editions = ten_minute_editions(["tides"])
+    releases = [
+      release("tides", "Coast", "2026-12-01T01:00:00Z"),
+      release("reefs", "Coast", "2026-12-02T01:00:00Z"),
+    ]
+    write_rules(SampleRules { editions, releases })
     for host in HostName.all { store_hours(host, "12-01T00", "12-01T00", []) }
     ran = run_command("{each("episodes --days 7", "report")} {december}")
     expect ran.exit_code == 2 and ran.stdout == "" and ran.stderr.contains("reefs")
@@ -941,7 +930,9 @@ fn sent_to(token: Str, start: Int = 1000, end: Int = 7000) -> Text {
 
 // Stores all of December 1, with these lines in host a's log for 05:00.
 fn store_release_day(lines: [Text]) {
-  write_rules(["tides"], [release("tides", "Coast", "2026-12-01T00:00:00Z")])
+  editions = ten_minute_editions(["tides"])
+  releases = [release("tides", "Coast", "2026-12-01T00:00:00Z")]
+  write_rules(SampleRules { editions, releases })
   store_hours(:a, "12-01T00", "12-01T23", [("12-01T05", lines.join(""))])
   store_hours(:b, "12-01T00", "12-01T23", [])
 }
@@ -1005,13 +996,12 @@ test "a remark that three hours share gives all of their unreadable lines" {
 
 test "a run of unreadable logs that's cut by a day's or a period's end has each part's total" {
   with_hosts(() => {
-    write_rules(
-      ["tides", "dunes"],
-      [
-        release("tides", "Coast", "2026-12-01T00:00:00Z"),
-        release("dunes", "Coast", "2026-12-01T02:00:00Z"),
-      ],
-    )
+    editions = ten_minute_editions(["tides", "dunes"])
+    releases = [
+      release("tides", "Coast", "2026-12-01T00:00:00Z"),
+      release("dunes", "Coast", "2026-12-01T02:00:00Z"),
+    ]
+    write_rules(SampleRules { editions, releases })
     one_line: [Str] = ["12-01T20", "12-01T21"]
     two_lines: [Str] = ["12-01T22", "12-01T23", "12-02T00", "12-02T01", "12-02T02"]
     from_a =
@@ -1047,14 +1037,9 @@ test "a run of unreadable logs that's cut by a day's or a period's end has each 
 
 // ## Outages
 
-fn add_outages(outages: [Text]) {
-  source = read_file("rules.json") else panic("the test has written rules")
-  write_file("rules.json", with_outages(outages, source))
-}
-
 // Host b has no logs from 03 to 07.
-fn store_day_with_outage() {
-  write_rules(["tides"], [])
+fn store_day_with_outage(declared: SampleOutage) {
+  write_rules(SampleRules { editions: ten_minute_editions(["tides"]), outages: [declared] })
   store_hours(:a, "12-01T00", "12-01T23", [sent("12-01T05", "p", start: 4000)])
   lines = [sent("12-01T02", "p", end: 4000), sent("12-01T08", "q")]
   store_hours(:b, "12-01T00", "12-01T23", lines, missing: ["T03", "T04", "T05", "T06", "T07"])
@@ -1062,8 +1047,7 @@ fn store_day_with_outage() {
 
 test "a day that lacks only the hours of an outage is complete" {
   with_hosts(() => {
-    store_day_with_outage()
-    add_outages([outage("b", "2026-12-01T03", "2026-12-01T07")])
+    store_day_with_outage(outage("b", "2026-12-01T03", "2026-12-01T07"))
     expect run_command("report {december}")
       == CommandResult { stdout: "2026-12-01  2 downloads\n  tides: 2\n" }
   })
@@ -1071,8 +1055,7 @@ test "a day that lacks only the hours of an outage is complete" {
 
 test "the missing hours on each side of an outage are still remarked on" {
   with_hosts(() => {
-    store_day_with_outage()
-    add_outages([outage("b", "2026-12-01T04", "2026-12-01T05")])
+    store_day_with_outage(outage("b", "2026-12-01T04", "2026-12-01T05"))
     stdout = """
       2026-12-01  2 downloads  INCOMPLETE
         tides: 2
@@ -1086,10 +1069,11 @@ test "the missing hours on each side of an outage are still remarked on" {
 
 test "one host's outage doesn't excuse the other" {
   with_hosts(() => {
-    write_rules(["tides"], [])
+    editions = ten_minute_editions(["tides"])
+    outages = [outage("b", "2026-12-01T23", "2026-12-01T23")]
+    write_rules(SampleRules { editions, outages })
     store_hours(:a, "12-01T00", "12-01T22", [sent("12-01T09", "p")])
     store_hours(:b, "12-01T00", "12-01T22", [])
-    add_outages([outage("b", "2026-12-01T23", "2026-12-01T23")])
     stdout = """
       2026-12-01  1 download  INCOMPLETE
         tides: 1
@@ -1102,36 +1086,35 @@ test "one host's outage doesn't excuse the other" {
 
 test "an outage of years excuses hours from earlier in the window" {
   with_hosts(() => {
-    write_rules(["tides"], [], window_hours: 168)
+    editions = ten_minute_editions(["tides"])
+    outages = [outage("b", "2015-01-01T00", "2026-11-30T23")]
+    write_rules(SampleRules { window_hours: 168, editions, outages })
     store_hours(:a, "11-30T00", "12-01T23", [sent("11-30T12", "p")])
     store_hours(:b, "12-01T00", "12-01T23", [sent("12-01T01", "pq")])
-    add_outages([outage("b", "2015-01-01T00", "2026-11-30T23")])
     expect run_command("report {december} --csv")
       == CommandResult { stdout: "date,episode,downloads,status\n2026-12-01,tides,1,complete\n" }
   })
 }
 
 // Host b has no logs from 22 on December 1 to 02 the next day, and two outages that overlap say so.
-fn store_episodes_with_outage(other_outages: [Text] = []) {
-  write_rules(
-    ["tides", "reefs", "dunes"],
-    [
-      release("tides", "Coast", "2026-12-01T10:00:00Z"),
-      release("reefs", "Coast", "2026-12-02T00:00:00Z"),
-      release("dunes", "Coast", "2026-12-02T12:00:00Z"),
-    ],
-  )
+fn store_episodes_with_outage(other_outages: [SampleOutage] = []) {
+  editions = ten_minute_editions(["tides", "reefs", "dunes"])
+  releases = [
+    release("tides", "Coast", "2026-12-01T10:00:00Z"),
+    release("reefs", "Coast", "2026-12-02T00:00:00Z"),
+    release("dunes", "Coast", "2026-12-02T12:00:00Z"),
+  ]
+  outages: List<SampleOutage> = [
+    outage("b", "2026-12-02T00", "2026-12-02T02"),
+    outage("b", "2026-12-01T22", "2026-12-02T00"),
+  ]
+  write_rules(SampleRules { editions, releases, outages: outages + other_outages })
 
   from_a = [sent("12-01T10", "p"), sent("12-01T23", "q"), sent("12-02T01", "r", "reefs")]
   from_b = [sent("12-02T03", "p"), sent("12-02T13", "s", "dunes")]
   missing: [Str] = ["01T22", "01T23", "02T00", "02T01", "02T02"]
   store_hours(:a, "12-01T00", "12-02T23", from_a)
   store_hours(:b, "12-01T00", "12-02T23", from_b, missing)
-  outages: List<Text> = [
-    outage("b", "2026-12-02T00", "2026-12-02T02"),
-    outage("b", "2026-12-01T22", "2026-12-02T00"),
-  ]
-  add_outages(outages + other_outages)
 }
 
 test "an episode that lacks only the hours of outages is complete, and in its show's line" {

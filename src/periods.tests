@@ -1,4 +1,5 @@
-import ./samples { hour, rules_json }
+import ./sample_rules { SampleRules }
+import ./samples { hour }
 import ./spans { Span }
 
 // Bytes of "bees", which needs 60. `at` is a day of February 2027 and an hour.
@@ -8,7 +9,7 @@ fn sent(at: Str, listener: Str, start: Size = 0, end: Size = 60) -> (Hour, Deliv
 
 // The period is 02T10 to 03T09.
 fn counted(deliveries: [(Hour, Delivery)], window_hours: Positive = 24) -> Text {
-  network = rules.parse(rules_json.replace(": 24", ": {window_hours}"))
+  network = SampleRules { window_hours }.parsed()
   var counter = Counter(Period(hour("2027-02-02T10"), 1, window_hours), network)
   for (at, delivery) in deliveries { counter.record(at, delivery) }
   figures = counter.finish()

@@ -1,4 +1,5 @@
-import ./samples { hour, network }
+import ./sample_rules { network }
+import ./samples { hour }
 
 const good_line = `{"time":"2027-03-01T09:30:00Z","listener":"ann","agent":"Player/1",`
   + `"method":"GET","path":"/bees.mp3","status":206,"offset":20,"bytes":30}`

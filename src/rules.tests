@@ -1,13 +1,15 @@
-import ./samples { hour, network, outage, release, rules_json, with_outages, with_releases }
+import ./sample_rules { SampleRules, network, outage, release }
+import ./samples { hour }
 
-fn refusal(good: Str, bad: Str, source: Str = rules_json) -> Text {
-  _ = parse(source.replace(good, bad)) catch e { return "{e}" }
+// Makes a mistake in the file, by writing `bad` in place of `good`, and returns why it's refused.
+fn refusal(good: Str, bad: Str, sample: SampleRules = SampleRules {}) -> Text {
+  _ = parse(sample.written().replace(good, bad)) catch e { return "{e}" }
   "accepted"
 }
 
 test "a threshold is a share of the audio alone, rounded up" {
   expect network().editions[0].bytes_needed == 60
-  expect parse(rules_json.replace(`"seconds": 60`, `"percent": 25`)).editions[0].bytes_needed == 25
+  expect SampleRules { threshold: :percent(25) }.parsed().editions[0].bytes_needed == 25
   expect Threshold.seconds(60).bytes_needed(1000, 1800) == 34
   expect Threshold.percent(1).bytes_needed(1, 1800) == 1
 }
@@ -32,13 +34,13 @@ test "robots and other files are known in either case" {
   expect network().is_robot("Mozilla/5.0 (compatible; EXAMPLEBOT/2.1)")
   expect not network().is_robot("Player/1.0") and not network().is_robot("")
   expect network().is_other_file("/art/Cover.JPG") and not network().is_other_file("/a.jpg.mp3")
-  expect parse(rules_json.replace(".jpg", ".JPG")).is_other_file("/art/cover.jpg")
+  expect SampleRules { other_files: [".JPG"] }.parsed().is_other_file("/art/cover.jpg")
 }
 
 test "any of many robots is found, even if their names overlap, and there may be none" {
-  names = List.filled_by(1000, number => "\"Crawler{number}/\",").join("")
-    + `"FeedSpiderX", "edsp", "spider", "SPIDER", "cafébot"`
-  many = parse(rules_json.replace(`"ExampleBot"`, names))
+  robots = List.filled_by(1000, number => "Crawler{number}/")
+    + ["FeedSpiderX", "edsp", "spider", "SPIDER", "cafébot"]
+  many = SampleRules { robots }.parsed()
   for agent in [
     "Crawler0/", "x cRAWLER999/1", "CrawlCrawler57/", "a FeedSpi", "my SPIDER", "CAFéBOT",
   ] {
@@ -49,7 +51,7 @@ test "any of many robots is found, even if their names overlap, and there may be
     expect not many.is_robot(agent)
   }
 
-  expect not parse(rules_json.replace(`"ExampleBot"`, "")).is_robot("ExampleBot")
+  expect not SampleRules { robots: [] }.parsed().is_robot("ExampleBot")
 }
 
 test "a mistake in the rules is refused, with its place" {
@@ -57,23 +59,24 @@ test "a mistake in the rules is refused, with its place" {
   expect refusal("/bees.mp3", "/bees.mp3?v=2").contains("editions[2].path")
   expect refusal("ExampleBot", " ").contains("robots[0]")
   expect refusal("window_hours", "window_huors").contains("window_huors")
-  expect refusal(`"window_hours": 24`, `"window_hours": 0`).contains("window_hours")
-  expect refusal(`"seconds": 60`, `"seconds": 0`).contains("threshold")
-  expect refusal(`"seconds": 60`, `"percent": 101`).contains("threshold")
-  expect refusal(`"end": 50`, `"end": 10`).contains("must end after it starts")
-  expect refusal(`[{"start": 0, "end": 100}]`, "[]").contains("must have some audio")
+  expect refusal(`"window_hours":24`, `"window_hours":0`).contains("window_hours")
+  expect refusal(`"seconds":60`, `"seconds":0`).contains("threshold")
+  expect refusal(`"seconds":60`, `"percent":101`).contains("threshold")
+  expect refusal(`"end":50`, `"end":10`).contains("must end after it starts")
+  expect refusal(`[{"start":0,"end":100}]`, "[]").contains("must have some audio")
 }
 
-fn two_releases() -> Text {
-  with_releases([
+fn two_releases() -> SampleRules {
+  releases = [
     release("tides", "Coast", "2026-12-01T05:30:00-05:00"),
     release("bees", "Field", "2026-12-02T00:00:00Z"),
-  ])
+  ]
+  SampleRules { releases }
 }
 
 test "releases are optional, and each has its UTC hour" {
   expect network().releases.is_empty()
-  expect parse(two_releases()).releases == [
+  expect two_releases().parsed().releases == [
     Release { episode: "tides", show: "Coast", hour: hour("2026-12-01T10") },
     Release { episode: "bees", show: "Field", hour: hour("2026-12-02T00") },
   ]
@@ -86,29 +89,32 @@ test "a release needs a show, and a time as in RFC 3339" {
 }
 
 test "an episode that's released twice, or has no edition, is refused by name" {
-  expect refusal(`:"bees"`, `:"tides"`, two_releases()) == "the episode tides is released twice"
-  expect refusal(`:"bees"`, `:"reefs"`, two_releases())
+  released = `"bees","show"`
+  expect refusal(released, `"tides","show"`, two_releases())
+    == "the episode tides is released twice"
+  expect refusal(released, `"reefs","show"`, two_releases())
     == "the episode reefs is released, but has no edition"
 }
 
 test "outages are optional, include both ends, and may overlap, be long and come in any order" {
   expect not network().is_down(each(HostName.all), hour("2026-10-01T03"))
-  parsed = parse(with_outages([
+  outages = [
     outage("b", "2026-10-01T05", "2026-10-01T07"),
     outage("a", "2026-10-01T09", "2026-10-01T09"),
     outage("b", "2026-10-01T03", "2026-10-01T06"),
     outage("a", "0000-01-01T00", "2026-10-01T01"),
     outage("b", "2026-10-01T04", "2026-10-01T04"),
     outage("b", "2026-10-01T22", "9999-12-31T23"),
-  ]))
+  ]
+  parsed = SampleRules { outages }.parsed()
 
   day = List.filled_by(24, of_day => hour("2026-10-01T{of_day.zero_pad(2)}"))
   expect day.filter(at => parsed.is_down(:a, at)).map(at => at.of_day) == [0, 1, 9]
   expect day.filter(at => parsed.is_down(:b, at)).map(at => at.of_day) == [3, 4, 5, 6, 7, 22, 23]
 }
 
-fn one_outage() -> Text {
-  with_outages([outage("b", "2026-10-01T03", "2026-10-02T07")])
+fn one_outage() -> SampleRules {
+  SampleRules { outages: [outage("b", "2026-10-01T03", "2026-10-02T07")] }
 }
 
 test "an outage needs each of its fields, and host a or b" {
@@ -164,18 +170,22 @@ test "a path names one file, however the rules and the log escape it" (
   in_log: List<Escape>,
 ) {
   name = "é (1+2).mp3"
-  source = rules_json
-    .replace("/bees.mp3", spelled(name, in_rules))
-    .replace(".jpg", spelled("é.jpg", in_rules))
-  parsed = parse(source)
+  var sample = SampleRules { other_files: [spelled("é.jpg", in_rules)] }
+  sample.editions[2].path = spelled(name, in_rules)
+  parsed = sample.parsed()
   expect parsed.find_edition(spelled(name, in_log)) == 2
   expect parsed.find_edition(spelled("é (1 2).mp3", in_log)) is none
   expect parsed.is_other_file(spelled("é.jpg", in_log))
-  expect parse(source.replace("/tides.mp3", spelled(name, in_log))) fails RepeatedPath { .. }
+
+  sample.editions[0].path = spelled(name, in_log)
+  expect sample.parsed() fails RepeatedPath { .. }
 }
 
 test "a path is unescaped once, and needn't be UTF-8 or have valid escapes" {
-  parsed = parse(rules_json.replace("/bees", "/100%25").replace("/tides-2", "/caf%E9"))
+  var sample = SampleRules {}
+  sample.editions[1].path = "/caf%E9.mp3"
+  sample.editions[2].path = "/100%25.mp3"
+  parsed = sample.parsed()
   expect parsed.find_edition(each("/100%25.mp3", "/100%.mp3")) == 2
   expect parsed.find_edition("/caf%e9.mp3") == 1
   expect parsed.find_edition(each("/100%2525.mp3", "/caf%e8.mp3")) is none

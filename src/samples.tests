@@ -5,36 +5,7 @@ import sha256
 import ./episodes { Episode, Status }
 import ./hours { Hour }
 import ./periods { Figures }
-import ./rules { Release, Rules }
-
-// Each edition has 100 bytes of audio, of which 60 are needed. The first has 10 bytes of headers,
-// and 50 of artwork in its middle.
-pub const rules_json = `{"threshold": {"seconds": 60}, "window_hours": 24,`
-  + `"robots": ["ExampleBot"], "other_files": [".jpg"], "editions": [`
-  + `{"episode": "tides", "path": "/tides.mp3", "seconds": 100,`
-  + ` "audio": [{"start": 10, "end": 50}, {"start": 100, "end": 160}]},`
-  + `{"episode": "tides", "path": "/tides-2.mp3", "seconds": 100,`
-  + ` "audio": [{"start": 0, "end": 100}]},`
-  + `{"episode": "bees", "path": "/bees.mp3", "seconds": 100,`
-  + ` "audio": [{"start": 0, "end": 100}]}]}`
-
-pub fn network() -> Rules { rules.parse(rules_json) }
-
-pub fn release(episode: Str, show: Str, published: Str) -> Text {
-  json.object().put("episode", episode).put("show", show).put("published", published).finish()
-}
-
-pub fn with_releases(releases: [Text], source: Str = rules_json) -> Text {
-  source.replace(`"editions"`, `"releases": [` + releases.join(",") + `], "editions"`)
-}
-
-pub fn outage(host: Str, from: Str, to: Str) -> Text {
-  json.object().put("host", host).put("from", from).put("to", to).finish()
-}
-
-pub fn with_outages(outages: [Text], source: Str = rules_json) -> Text {
-  source.replace(`"editions"`, `"outages": [` + outages.join(",") + `], "editions"`)
-}
+import ./rules { Release }
 
 pub fn hour(text: Str) -> Hour { Hour.read(text) else panic("the test names an hour") }
 

@@ -1,4 +1,4 @@
-import ./samples { network }
+import ./sample_rules { network }
 
 const tides = 0
 const tides_2 = 1
