@@ -239,8 +239,12 @@ test "counts and marks match the model, whatever the logs held before" (
   downs: List<Down>,
 ) {
   missing = Slot.all.filter(slot => missing_from_b == slot).map(slot => slot.written())
-  _ = [archive(:a, logged(replaced, :a)), archive(:b, logged(replaced, :b), missing)]
-  sources = [archive(:a, logged(sent, :a)), archive(:b, logged(sent, :b), missing)]
+  sources = HostName.all.map(host => {
+    var stored = archive(host, logged(replaced, host), missing)
+    stored.note_listed(archive(host, logged(sent, host), missing).versions())
+    stored
+  })
+
   outages = downs.map(down => down.written())
   days = counted(sources, size.hours, outages: outages)
 

@@ -1,13 +1,12 @@
 // These tests run the real main against two fake hosts, on a simulated disk, network and clock.
 // Each begins on 2027-03-01 at 09:00 UTC.
-import json
 import server/scenarios {
   Behavior, CommandResult, Peers, check_concurrent, main_host, peer_address, read_file, run_command,
   set_peer, set_peer_behavior, start_command, wait, write_file,
 }
 import ./fake_hosts { FakeHosts }
-import ./hours { Hour }
 import ./sample_rules { SampleOutage, SampleRules, outage, release, ten_minute_editions }
+import ./sample_stores { SampleLogs }
 import ./samples { checksum, line }
 
 with scenarios
@@ -34,6 +33,11 @@ fn with_hosts(scene: fn()) {
 }
 
 fn write_rules(sample: SampleRules) { write_file("rules.json", sample.written()) }
+
+// Puts logs in the store, without a sync.
+fn store_hours(host: HostName, first: Str, last: Str, lines: [(Text, Text)], missing: [Text] = []) {
+  main_host().run_function(() => SampleLogs { host, first, last, lines, missing }.save())
+}
 
 fn stored_path(host: Str, hour: Str, contents: Str) -> Text {
   "store/{host}/{hour}.{checksum(contents)}.jsonl"
@@ -554,13 +558,6 @@ test "a transfer that's filed after midnight counts on its log's day, which is c
   })
 }
 
-// Stores a log of these lines, without a sync.
-fn store_log(host: HostName, hour: Str, lines: [Text]) {
-  sha256 = checksum(lines.join(""))
-  write_file("store/{host}/index.json", `{"current":{"` + hour + `":"` + sha256 + `"}}`)
-  write_file(stored_path(host.name, hour, lines.join("")), lines.join(""))
-}
-
 fn bees_at(time: Str, listener: Str, start: Int = 0, end: Int = 60) -> Text {
   line("TIME", listener, "/bees.mp3", start, end).replace("TIME:30:00", time)
 }
@@ -568,7 +565,8 @@ fn bees_at(time: Str, listener: Str, start: Int = 0, end: Int = 60) -> Text {
 test "a request that's filed before its own midnight counts, and is remarked on, on its log's day" {
   with_hosts(() => {
     lines = [bees_at("2027-02-02T00:00:01", "ann"), bees_at("2027-02-02T00:00:02", "-")]
-    store_log(:b, "2027-02-01T23", lines)
+    hour = "2027-02-01T23"
+    store_hours(:b, hour, hour, [(hour, lines.join(""))])
     stdout = """
       2027-02-01  1 download  INCOMPLETE
         bees: 1
@@ -587,15 +585,15 @@ test "a request that's filed before its own midnight counts, and is remarked on,
 test "a request is in the window of its log's hour" {
   with_hosts(() => {
     write_rules(SampleRules { window_hours: 1 })
-    store_log(:a, "2027-02-01T06", [
-      bees_at("2027-02-01T05:59:50", "ann", 0, 30),
-      bees_at("2027-02-01T05:30:00", "bo"),
-    ])
-    store_log(:b, "2027-02-01T06", [
+    hour = "2027-02-01T06"
+    from_a = [bees_at("2027-02-01T05:59:50", "ann", 0, 30), bees_at("2027-02-01T05:30:00", "bo")]
+    store_hours(:a, hour, hour, [(hour, from_a.join(""))])
+    from_b = [
       bees_at("2027-02-01T06:10:00", "ann", 30, 60),
       bees_at("2027-02-01T06:30:00", "bo"),
       bees_at("2027-02-01T07:00:00", "cy"),
-    ])
+    ]
+    store_hours(:b, hour, hour, [(hour, from_b.join(""))])
     stdout = run_command(report_command).stdout
     expect stdout.starts_with("2027-02-01  3 downloads") and not stdout.contains("can't be read")
   })
@@ -604,7 +602,9 @@ test "a request is in the window of its log's hour" {
 test "a report counts the requests just inside a log's limits, and names the first just outside" {
   with_hosts(() => {
     times: [Str] = ["06:00:00", "05:59:59", "13:04:59", "13:05:00"]
-    store_log(:a, "2027-02-01T12", times.map(time => bees_at("2027-02-01T{time}", time)))
+    lines = times.map(time => bees_at("2027-02-01T{time}", time))
+    hour = "2027-02-01T12"
+    store_hours(:a, hour, hour, [(hour, lines.join(""))])
     stdout = run_command(report_command).stdout
     expect stdout.starts_with("2027-02-01  2 downloads")
     expect stdout.contains(
@@ -633,7 +633,8 @@ test "a day whose only junk couldn't have counted is complete, with no remark" {
 test "junk that might have counted marks its day, and each such line is counted" {
   with_hosts(() => {
     good = bees_at("2027-02-01T00:10:00", "ann")
-    store_log(:a, "2027-02-01T00", [
+    hour = "2027-02-01T00"
+    lines: List<Text> = [
       good,
       good.replace(`"offset":0,`, ""),
       good.replace("206", "null"),
@@ -642,7 +643,8 @@ test "junk that might have counted marks its day, and each such line is counted"
       good.replace("360", "null"),
       "\{\"status\": 404\n",
       "[404]\n",
-    ])
+    ]
+    store_hours(:a, hour, hour, [(hour, lines.join(""))])
     stdout = run_command(report_command).stdout
     expect stdout.starts_with("2027-02-01  1 download  INCOMPLETE")
     expect stdout.contains("T00: 7 lines can't be read, first line 2: a 206 response has no offset")
@@ -714,7 +716,8 @@ test "episodes needs a store, dates in order and from 1 to 3650 days" {
 
 test "covering no episode is a success" {
   with_hosts(() => {
-    store_log(:a, "2027-02-01T05", [bees_at("2027-02-01T05:00:00", "ann")])
+    hour = "2027-02-01T05"
+    store_hours(:a, hour, hour, [(hour, bees_at("2027-02-01T05:00:00", "ann"))])
     expect run_command(episodes_command) == CommandResult {}
     expect run_command("{episodes_command} --csv")
       == CommandResult { stdout: "show,episode,released,downloads,listeners,status\n" }
@@ -723,7 +726,7 @@ test "covering no episode is a success" {
 
 const december = "--store store --rules rules.json --from 2026-12-01"
 
-// An hour of 2026, and a line for each of these one-letter listeners.
+// An hour, and a line for each of these one-letter listeners.
 fn sent(
   at: Str,
   listeners: Str,
@@ -731,22 +734,8 @@ fn sent(
   start: Int = 1000,
   end: Int = 7000,
 ) -> (Text, Text) {
-  lines = listeners.char_list().map(who => line("2026-{at}", "{who}", "/{file}.mp3", start, end))
+  lines = listeners.char_list().map(who => line(at, "{who}", "/{file}.mp3", start, end))
   (at, lines.join(""))
-}
-
-// Stores a log for each hour of 2026 from `first` to `last`, apart from `missing`.
-fn store_hours(host: HostName, first: Str, last: Str, lines: [(Text, Text)], missing: [Str] = []) {
-  var current = json.object()
-  for number in samples.hour("2026-{first}").number()..=samples.hour("2026-{last}").number() {
-    hour = "{Hour.from_number(number)}"
-    if missing.any(at => hour.ends_with(at)) { continue }
-    contents = lines.filter(entry => hour.ends_with(entry.0)).map(entry => entry.1).join("")
-    write_file(stored_path(host.name, hour, contents), contents)
-    current = current.put(hour, checksum(contents))
-  }
-
-  write_file("store/{host}/index.json", json.object().raw("current", current.finish()).finish())
 }
 
 test "a period begins in the hour of release, has 30 days by default, and changes no report" {
@@ -754,19 +743,19 @@ test "a period begins in the hour of release, has 30 days by default, and change
     editions = ten_minute_editions(["tides", "tides-low"])
     releases = [release("tides", "Coast", "2026-12-01T05:30:00-05:00")]
     write_rules(SampleRules { robots: ["bot"], editions, releases })
-    store_hours(:a, "12-01T00", "12-02T23", [
-      sent("12-01T09", "p"),
-      sent("12-01T09", "q", end: 4000),
-      sent("12-01T11", "p", "tides-low"),
-      sent("12-01T12", "r"),
-      ("12-01T12", line("2026-12-01T12", "t", "/tides.mp3", 1000, 7000, agent: "Robot")),
-      sent("12-02T09", "s", end: 6999),
-      sent("12-02T10", "s", start: 6999),
+    store_hours(:a, "2026-12-01T00", "2026-12-02T23", [
+      sent("2026-12-01T09", "p"),
+      sent("2026-12-01T09", "q", end: 4000),
+      sent("2026-12-01T11", "p", "tides-low"),
+      sent("2026-12-01T12", "r"),
+      ("2026-12-01T12", line("2026-12-01T12", "t", "/tides.mp3", 1000, 7000, agent: "Robot")),
+      sent("2026-12-02T09", "s", end: 6999),
+      sent("2026-12-02T10", "s", start: 6999),
     ])
-    store_hours(:b, "12-01T00", "12-02T23", [
-      sent("12-01T10", "q", start: 4000),
-      sent("12-01T13", "r"),
-      sent("12-02T09", "r", "tides-low"),
+    store_hours(:b, "2026-12-01T00", "2026-12-02T23", [
+      sent("2026-12-01T10", "q", start: 4000),
+      sent("2026-12-01T13", "r"),
+      sent("2026-12-02T09", "r", "tides-low"),
     ])
 
     one_day = """
@@ -786,7 +775,7 @@ test "a period begins in the hour of release, has 30 days by default, and change
     daily = "2026-12-01  3 downloads\n  tides: 3\n2026-12-02  2 downloads\n  tides: 2\n"
     expect run_command("report {december} --to 2026-12-02") == CommandResult { stdout: daily }
 
-    store_hours(:b, "12-31T23", "12-31T23", [])
+    store_hours(:b, "2026-12-31T23", "2026-12-31T23", [])
     expect run_command("episodes {december}").stdout
       .ends_with("! host b, 2026-12-01T00 to 2026-12-31T09: no log was listed\n")
   })
@@ -808,24 +797,25 @@ test "each show lists its covered episodes, and its line uses the complete ones"
       release("old", "Barn", "2026-12-01T00:30:00+01:00"),
     ]
     write_rules(SampleRules { editions, releases })
-    store_hours(:a, "12-01T00", "12-04T05", [
-      sent("12-01T03", "pr"),
-      sent("12-01T03", "m", "old"),
-      sent("12-01T03", "n", "trailer"),
-      sent("12-01T03", "n", "unknown"),
-      sent("12-02T11", "pt", "reefs"),
-      sent("12-02T13", "uwy", "kelp"),
-      sent("12-02T22", "p", "crabs"),
-      sent("12-04T05", "y", "dunes"),
-      sent("12-04T05", "p", "maps"),
+    store_hours(:a, "2026-12-01T00", "2026-12-04T05", [
+      sent("2026-12-01T03", "pr"),
+      sent("2026-12-01T03", "m", "old"),
+      sent("2026-12-01T03", "n", "trailer"),
+      sent("2026-12-01T03", "n", "unknown"),
+      sent("2026-12-02T11", "pt", "reefs"),
+      sent("2026-12-02T13", "uwy", "kelp"),
+      sent("2026-12-02T22", "p", "crabs"),
+      sent("2026-12-04T05", "y", "dunes"),
+      sent("2026-12-04T05", "p", "maps"),
     ])
     from_b = [
-      sent("12-01T03", "qs"),
-      sent("12-02T11", "q", "reefs"),
-      sent("12-02T13", "vx", "kelp"),
-      sent("12-04T05", "z", "dunes"),
+      sent("2026-12-01T03", "qs"),
+      sent("2026-12-02T11", "q", "reefs"),
+      sent("2026-12-02T13", "vx", "kelp"),
+      sent("2026-12-04T05", "z", "dunes"),
     ]
-    store_hours(:b, "12-01T00", "12-04T05", from_b, missing: ["12-02T23", "12-03T00"])
+    missing: [Text] = ["2026-12-02T23", "2026-12-03T00"]
+    store_hours(:b, "2026-12-01T00", "2026-12-04T05", from_b, missing)
 
     command = "episodes {december} --to 2026-12-04 --days 1"
     text = """
@@ -870,14 +860,18 @@ test "an episode's hours run from the start of its week's window to the end of i
     releases = [release("tides", "Coast", "2026-12-01T00:00:00Z")]
     write_rules(SampleRules { window_hours: 168, editions, releases })
     from_a = [
-      sent("11-30T20", "p", end: 4000),
-      sent("11-30T20", "r"),
-      sent("12-01T01", "q"),
-      sent("12-02T01", "qr"),
+      sent("2026-11-30T20", "p", end: 4000),
+      sent("2026-11-30T20", "r"),
+      sent("2026-12-01T01", "q"),
+      sent("2026-12-02T01", "qr"),
     ]
-    store_hours(:a, "11-30T00", "12-03T00", from_a, missing: ["11-30T02"])
-    no_offset = [with_no_offset("12-02T23", "s"), with_no_offset("12-03T00", "s")]
-    store_hours(:b, "11-30T00", "12-03T00", [sent("12-02T23", "p", start: 4000)] + no_offset)
+    store_hours(:a, "2026-11-30T00", "2026-12-03T00", from_a, missing: ["2026-11-30T02"])
+    from_b = [
+      sent("2026-12-02T23", "p", start: 4000),
+      with_no_offset("2026-12-02T23", "s"),
+      with_no_offset("2026-12-03T00", "s"),
+    ]
+    store_hours(:b, "2026-11-30T00", "2026-12-03T00", from_b)
 
     stdout = """
       Coast  no complete episode
@@ -895,8 +889,8 @@ test "an episode is incomplete, and not just running, if one host is behind the 
     editions = ten_minute_editions(["tides"])
     releases = [release("tides", "Coast", "2026-12-01T01:00:00Z")]
     write_rules(SampleRules { editions, releases })
-    store_hours(:a, "12-01T00", "12-01T03", [sent("12-01T03", "p")])
-    store_hours(:b, "12-01T00", "12-01T01", [])
+    store_hours(:a, "2026-12-01T00", "2026-12-01T03", [sent("2026-12-01T03", "p")])
+    store_hours(:b, "2026-12-01T00", "2026-12-01T01", [])
     stdout = """
       Coast  no complete episode
         tides  2026-12-01T01  1 download, 1 listener  INCOMPLETE
@@ -915,7 +909,7 @@ test "both commands refuse a release that has no edition" {
       release("reefs", "Coast", "2026-12-02T01:00:00Z"),
     ]
     write_rules(SampleRules { editions, releases })
-    for host in HostName.all { store_hours(host, "12-01T00", "12-01T00", []) }
+    for host in HostName.all { store_hours(host, "2026-12-01T00", "2026-12-01T00", []) }
     ran = run_command("{each("episodes --days 7", "report")} {december}")
     expect ran.exit_code == 2 and ran.stdout == "" and ran.stderr.contains("reefs")
   })
@@ -925,7 +919,7 @@ test "both commands refuse a release that has no edition" {
 
 // As `sent` for 05:00, with a token that's written just like this in the JSON.
 fn sent_to(token: Str, start: Int = 1000, end: Int = 7000) -> Text {
-  sent("12-01T05", "@", "tides", start, end).1.replace("@", token)
+  sent("2026-12-01T05", "@", "tides", start, end).1.replace("@", token)
 }
 
 // Stores all of December 1, with these lines in host a's log for 05:00.
@@ -933,8 +927,8 @@ fn store_release_day(lines: [Text]) {
   editions = ten_minute_editions(["tides"])
   releases = [release("tides", "Coast", "2026-12-01T00:00:00Z")]
   write_rules(SampleRules { editions, releases })
-  store_hours(:a, "12-01T00", "12-01T23", [("12-01T05", lines.join(""))])
-  store_hours(:b, "12-01T00", "12-01T23", [])
+  store_hours(:a, "2026-12-01T00", "2026-12-01T23", [("2026-12-01T05", lines.join(""))])
+  store_hours(:b, "2026-12-01T00", "2026-12-01T23", [])
 }
 
 test "tokens that differ in half of a surrogate pair don't pool their scraps" {
@@ -982,12 +976,8 @@ fn with_no_offset(at: Str, listeners: Str) -> (Text, Text) {
 test "a remark that three hours share gives all of their unreadable lines" {
   with_hosts(() => {
     store_release_day([])
-    store_hours(
-      :a,
-      "12-01T00",
-      "12-01T23",
-      List.filled_by(3, n => with_no_offset("12-01T0{n}", "u")),
-    )
+    lines = List.filled_by(3, of_day => with_no_offset("2026-12-01T0{of_day}", "u"))
+    store_hours(:a, "2026-12-01T00", "2026-12-01T23", lines)
     expect run_command("{each("report", "episodes --days 1")} {december}").stdout.ends_with(
       "! host a, 2026-12-01T00 to 2026-12-01T02: 3 lines can't be read, first line 1: a 206 response has no offset\n"
     )
@@ -1002,12 +992,14 @@ test "a run of unreadable logs that's cut by a day's or a period's end has each 
       release("dunes", "Coast", "2026-12-01T02:00:00Z"),
     ]
     write_rules(SampleRules { editions, releases })
-    one_line: [Str] = ["12-01T20", "12-01T21"]
-    two_lines: [Str] = ["12-01T22", "12-01T23", "12-02T00", "12-02T01", "12-02T02"]
+    one_line: [Str] = ["2026-12-01T20", "2026-12-01T21"]
+    two_lines: [Str] = [
+      "2026-12-01T22", "2026-12-01T23", "2026-12-02T00", "2026-12-02T01", "2026-12-02T02",
+    ]
     from_a =
       one_line.map(at => with_no_offset(at, "u")) + two_lines.map(at => with_no_offset(at, "uu"))
-    store_hours(:a, "12-01T00", "12-02T23", from_a)
-    store_hours(:b, "12-01T00", "12-02T23", [])
+    store_hours(:a, "2026-12-01T00", "2026-12-02T23", from_a)
+    store_hours(:b, "2026-12-01T00", "2026-12-02T23", [])
 
     lines = "lines can't be read, first line 1: a 206 response has no offset"
     daily = """
@@ -1040,9 +1032,10 @@ test "a run of unreadable logs that's cut by a day's or a period's end has each 
 // Host b has no logs from 03 to 07.
 fn store_day_with_outage(declared: SampleOutage) {
   write_rules(SampleRules { editions: ten_minute_editions(["tides"]), outages: [declared] })
-  store_hours(:a, "12-01T00", "12-01T23", [sent("12-01T05", "p", start: 4000)])
-  lines = [sent("12-01T02", "p", end: 4000), sent("12-01T08", "q")]
-  store_hours(:b, "12-01T00", "12-01T23", lines, missing: ["T03", "T04", "T05", "T06", "T07"])
+  store_hours(:a, "2026-12-01T00", "2026-12-01T23", [sent("2026-12-01T05", "p", start: 4000)])
+  lines = [sent("2026-12-01T02", "p", end: 4000), sent("2026-12-01T08", "q")]
+  missing = [3, 4, 5, 6, 7].map(of_day => "2026-12-01T0{of_day}")
+  store_hours(:b, "2026-12-01T00", "2026-12-01T23", lines, missing)
 }
 
 test "a day that lacks only the hours of an outage is complete" {
@@ -1072,8 +1065,8 @@ test "one host's outage doesn't excuse the other" {
     editions = ten_minute_editions(["tides"])
     outages = [outage("b", "2026-12-01T23", "2026-12-01T23")]
     write_rules(SampleRules { editions, outages })
-    store_hours(:a, "12-01T00", "12-01T22", [sent("12-01T09", "p")])
-    store_hours(:b, "12-01T00", "12-01T22", [])
+    store_hours(:a, "2026-12-01T00", "2026-12-01T22", [sent("2026-12-01T09", "p")])
+    store_hours(:b, "2026-12-01T00", "2026-12-01T22", [])
     stdout = """
       2026-12-01  1 download  INCOMPLETE
         tides: 1
@@ -1089,8 +1082,8 @@ test "an outage of years excuses hours from earlier in the window" {
     editions = ten_minute_editions(["tides"])
     outages = [outage("b", "2015-01-01T00", "2026-11-30T23")]
     write_rules(SampleRules { window_hours: 168, editions, outages })
-    store_hours(:a, "11-30T00", "12-01T23", [sent("11-30T12", "p")])
-    store_hours(:b, "12-01T00", "12-01T23", [sent("12-01T01", "pq")])
+    store_hours(:a, "2026-11-30T00", "2026-12-01T23", [sent("2026-11-30T12", "p")])
+    store_hours(:b, "2026-12-01T00", "2026-12-01T23", [sent("2026-12-01T01", "pq")])
     expect run_command("report {december} --csv")
       == CommandResult { stdout: "date,episode,downloads,status\n2026-12-01,tides,1,complete\n" }
   })
@@ -1110,11 +1103,17 @@ fn store_episodes_with_outage(other_outages: [SampleOutage] = []) {
   ]
   write_rules(SampleRules { editions, releases, outages: outages + other_outages })
 
-  from_a = [sent("12-01T10", "p"), sent("12-01T23", "q"), sent("12-02T01", "r", "reefs")]
-  from_b = [sent("12-02T03", "p"), sent("12-02T13", "s", "dunes")]
-  missing: [Str] = ["01T22", "01T23", "02T00", "02T01", "02T02"]
-  store_hours(:a, "12-01T00", "12-02T23", from_a)
-  store_hours(:b, "12-01T00", "12-02T23", from_b, missing)
+  from_a = [
+    sent("2026-12-01T10", "p"),
+    sent("2026-12-01T23", "q"),
+    sent("2026-12-02T01", "r", "reefs"),
+  ]
+  from_b = [sent("2026-12-02T03", "p"), sent("2026-12-02T13", "s", "dunes")]
+  missing: [Text] = [
+    "2026-12-01T22", "2026-12-01T23", "2026-12-02T00", "2026-12-02T01", "2026-12-02T02",
+  ]
+  store_hours(:a, "2026-12-01T00", "2026-12-02T23", from_a)
+  store_hours(:b, "2026-12-01T00", "2026-12-02T23", from_b, missing)
 }
 
 test "an episode that lacks only the hours of outages is complete, and in its show's line" {
@@ -1301,7 +1300,8 @@ test "a URL has changed if its query differs only in a byte that isn't UTF-8" {
 
 test "a store from before URLs were remembered takes them from its next sync" {
   with_hosts(() => {
-    store_log(:a, "2027-02-01T10", ["log"])
+    hour = "2027-02-01T10"
+    store_hours(:a, hour, hour, [(hour, "log")])
     expect sync_from("c", "b", "--recheck").stdout.starts_with("host a: 0 fetched, 1 unchanged")
     expect run_command(sync_command).exit_code == 2
   })
