@@ -4,19 +4,19 @@ import server/scenarios {
   Behavior, CommandResult, Peers, check_concurrent, main_host, peer_address, read_file, run_command,
   set_peer, set_peer_behavior, start_command, wait, write_file,
 }
+import ./end_to_end/helpers {
+  bees_at, december, episodes_command, publish_a_few, publish_bees, publish_quiet_day,
+  report_command, sent, store_hours, stored_files, stored_path, sync_and_report, sync_command,
+  sync_four_downloads, with_no_offset, write_rules,
+}
 import ./fake_hosts { FakeHosts }
 import ./sample_rules { SampleOutage, SampleRules, outage, release, ten_minute_editions }
-import ./sample_stores { SampleLogs }
 import ./samples { checksum, line }
 
 with scenarios
 with Peers = FakeHosts.new()
 
-const sync_command = "sync --store store"
-const report_command = "report --store store --rules rules.json --from 2027-02-01"
-const episodes_command = "episodes --store store --rules rules.json --from 2027-02-01"
-
-fn with_hosts(scene: fn()) {
+pub fn with_hosts(scene: fn()) {
   variables: [Str] = [
     "HOST_A_URL={peer_address("a")}",
     "HOST_B_URL={peer_address("b")}",
@@ -32,15 +32,21 @@ fn with_hosts(scene: fn()) {
   )
 }
 
-fn write_rules(sample: SampleRules) { write_file("rules.json", sample.written()) }
-
-// Puts logs in the store, without a sync.
-fn store_hours(host: HostName, first: Str, last: Str, lines: [(Text, Text)], missing: [Text] = []) {
-  main_host().run_function(() => SampleLogs { host, first, last, lines, missing }.save())
-}
-
-fn stored_path(host: Str, hour: Str, contents: Str) -> Text {
-  "store/{host}/{hour}.{checksum(contents)}.jsonl"
+// As `with_hosts`, but host a takes an hour to send its one log.
+pub fn with_trickling_host(scene: fn()) {
+  variables: [Str] = [
+    "HOST_A_URL={fake_hosts.trickling_url}",
+    "HOST_B_URL={peer_address("b")}",
+    "HOST_B_TOKEN=token-b",
+  ]
+  scenarios.run(
+    main,
+    autostart: false,
+    settings: variables,
+    files: [("rules.json", SampleRules {}.written())],
+    beside: fake_hosts.serve_trickle,
+    scene,
+  )
 }
 
 fn moment(text: Str) -> Moment { time.parse(text) else panic("the test names a time") }
@@ -231,28 +237,16 @@ test "only timeouts in a row make sync give up on a host" {
 }
 
 test "a host that trickles a log holds up sync, and so a report, for just ten minutes" {
-  variables: [Str] = [
-    "HOST_A_URL={fake_hosts.trickling_url}",
-    "HOST_B_URL={peer_address("b")}",
-    "HOST_B_TOKEN=token-b",
-  ]
-  scenarios.run(
-    main,
-    autostart: false,
-    settings: variables,
-    beside: fake_hosts.serve_trickle,
-    () => {
-      write_rules(SampleRules {})
-      began = Clock.now()
-      syncing = start_command(sync_command)
-      wait(90s)
-      reporting = start_command(report_command)
-      expect syncing.wait_for_exit(2h) == 1 and reporting.wait_for_exit(1s) == 1
-      expect 10m <= Clock.now() - began < 10m + 5s
-      expect syncing.stderr().contains("host a: can't fetch 2027-02-01T10")
-      expect reporting.stdout().contains("2027-02-01T10: the latest version hasn't been fetched")
-    },
-  )
+  with_trickling_host(() => {
+    began = Clock.now()
+    syncing = start_command(sync_command)
+    wait(90s)
+    reporting = start_command(report_command)
+    expect syncing.wait_for_exit(2h) == 1 and reporting.wait_for_exit(1s) == 1
+    expect 10m <= Clock.now() - began < 10m + 5s
+    expect syncing.stderr().contains("host a: can't fetch 2027-02-01T10")
+    expect reporting.stdout().contains("2027-02-01T10: the latest version hasn't been fetched")
+  })
 }
 
 // Each of these makes a download take at least 25 s.
@@ -416,24 +410,6 @@ test "one host may need a token when the other doesn't" {
 
 // ## Reporting
 
-fn publish_quiet_day() {
-  for host in HostName.all {
-    for hour in 0..24 {
-      Peers.publish(host.name, "2027-02-01T{hour.zero_pad(2)}", "")
-    }
-  }
-}
-
-// Publishes a log in which some of one episode reached one listener.
-fn publish_bees(host: Str, hour: Str, listener: Str, start: Int, end: Int) {
-  Peers.publish(host, hour, line(hour, listener, "/bees.mp3", start, end))
-}
-
-fn sync_and_report() -> CommandResult {
-  expect run_command(sync_command).exit_code == 0
-  run_command(report_command)
-}
-
 test "a day is incomplete until its late logs arrive, and stays complete when they expire" {
   with_hosts(() => {
     publish_bees("a", "2027-02-01T01", "ann", 0, 40)
@@ -556,10 +532,6 @@ test "a transfer that's filed after midnight counts on its log's day, which is c
     Peers.publish("a", "2027-02-01T00", late)
     expect sync_and_report() == CommandResult { stdout: "2027-02-01  1 download\n  bees: 1\n" }
   })
-}
-
-fn bees_at(time: Str, listener: Str, start: Int = 0, end: Int = 60) -> Text {
-  line("TIME", listener, "/bees.mp3", start, end).replace("TIME:30:00", time)
 }
 
 test "a request that's filed before its own midnight counts, and is remarked on, on its log's day" {
@@ -722,20 +694,6 @@ test "covering no episode is a success" {
     expect run_command("{episodes_command} --csv")
       == CommandResult { stdout: "show,episode,released,downloads,listeners,status\n" }
   })
-}
-
-const december = "--store store --rules rules.json --from 2026-12-01"
-
-// An hour, and a line for each of these one-letter listeners.
-fn sent(
-  at: Str,
-  listeners: Str,
-  file: Str = "tides",
-  start: Int = 1000,
-  end: Int = 7000,
-) -> (Text, Text) {
-  lines = listeners.char_list().map(who => line(at, "{who}", "/{file}.mp3", start, end))
-  (at, lines.join(""))
 }
 
 test "a period begins in the hour of release, has 30 days by default, and changes no report" {
@@ -969,10 +927,6 @@ test "a whole pair or U+FFFD is good in a token, and a half is harmless elsewher
   })
 }
 
-fn with_no_offset(at: Str, listeners: Str) -> (Text, Text) {
-  (at, sent(at, listeners).1.replace(`"offset":1000,`, ""))
-}
-
 test "a remark that three hours share gives all of their unreadable lines" {
   with_hosts(() => {
     store_release_day([])
@@ -1177,8 +1131,6 @@ test "a sync with the URLs swapped doesn't destroy a log that has expired" {
   })
 }
 
-fn stored_files() -> Map<Text, List<u8>> { main_host().edit_disk(disk => copy disk.files) }
-
 type Site = north | south | east
 data Attempt { a: Site, b: Site, moved_a: Bool, moved_b: Bool, down: Site? }
 type Attempts = List<Attempt> where it.size <= 6
@@ -1355,18 +1307,6 @@ test "of two first syncs at once with the URLs either way round, just one is acc
 
 // ## Replaced logs
 
-// Syncs a day with three downloads in host a's log for 05:00 and one in b's, and returns a's log.
-fn sync_four_downloads() -> Text {
-  hour = "2027-02-01T05"
-  listeners: [Str] = ["ann", "bo", "cy"]
-  log = listeners.map(who => line(hour, who, "/bees.mp3", 0, 100)).join("")
-  publish_quiet_day()
-  Peers.publish("a", hour, log)
-  publish_bees("b", hour, "di", 0, 100)
-  expect run_command(sync_command).exit_code == 0
-  log
-}
-
 test "a log that another account's empty one replaces is named and kept, and can be put back" {
   with_hosts(() => {
     hour = "2027-02-01T05"
@@ -1471,19 +1411,6 @@ test "whatever fails, a report has the old log, the new one or a mark, and the n
 
     expect sync_and_report().stdout.starts_with("2027-02-01  1 download  INCOMPLETE\n  tides: 1\n")
   })
-}
-
-// Publishes two logs on each host, and returns the files that they belong in.
-fn publish_a_few() -> List<Text> {
-  var files = List<Text>()
-  for host in ["a", "b"] {
-    for hour in ["2027-02-01T10", "2027-02-01T11"] {
-      Peers.publish(host, hour, "log")
-      files.push(stored_path(host, hour, "log"))
-    }
-  }
-
-  files
 }
 
 test "whichever part of the store can't be used, sync fetches each log that doesn't need it" {
