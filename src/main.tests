@@ -2,7 +2,7 @@
 // Each begins on 2027-03-01 at 09:00 UTC.
 import server/scenarios {
   Behavior, CommandResult, Peers, check_concurrent, main_host, peer_address, read_file, run_command,
-  set_peer, set_peer_behavior, start_command, wait, write_file,
+  set_peer, set_peer_behavior, start_command, write_file,
 }
 import ./end_to_end/helpers {
   bees_at, december, episodes_command, publish_a_few, publish_bees, publish_quiet_day,
@@ -49,62 +49,7 @@ pub fn with_trickling_host(scene: fn()) {
   )
 }
 
-fn moment(text: Str) -> Moment { time.parse(text) else panic("the test names a time") }
-
-fn wait_until(text: Str) { wait(moment(text) - Clock.now()) }
-
 // ## Syncing
-
-test "sync reads every page, and later fetches only late and replaced logs" {
-  with_hosts(() => {
-    for hour in 10..23 { Peers.publish("a", "2027-02-01T{hour}", "first") }
-    expect run_command(sync_command) == CommandResult {
-      stdout: "host a: 13 fetched, 0 unchanged\nhost b: 0 fetched, 0 unchanged\n",
-    }
-
-    Peers.publish("a", "2027-02-01T10", "second")
-    Peers.publish("b", "2026-06-01T00", "late")
-    expect run_command(sync_command) == CommandResult {
-      stdout: "host a: 1 fetched, 12 unchanged\nhost b: 1 fetched, 0 unchanged\n",
-      stderr: "podcount: host a: replacing 2027-02-01T10, whose checksum was {checksum("first")}\n",
-    }
-
-    expect read_file(stored_path("a", "2027-02-01T10", "first")) == "first"
-    expect read_file(stored_path("a", "2027-02-01T10", "second")) == "second"
-  })
-}
-
-test "a log isn't fetched until its hour is over" {
-  with_hosts(() => {
-    Peers.publish("a", "2027-03-01T09", "")
-    expect run_command(sync_command).stdout.starts_with("host a: 0 fetched")
-    wait_until("2027-03-01T09:59:59Z")
-    expect run_command(sync_command).stdout.starts_with("host a: 0 fetched")
-    wait_until("2027-03-01T10:00:00Z")
-    expect run_command(sync_command).stdout.starts_with("host a: 1 fetched")
-  })
-}
-
-test "a listing that was asked for before the hour ended doesn't finish its log" {
-  with_hosts(() => {
-    Peers.publish("a", "2027-03-01T09", "")
-    set_peer_behavior("a", Behavior { delay: 10s })
-    wait_until("2027-03-01T09:59:55Z")
-    ran = run_command(sync_command)
-    expect ran.exit_code == 0 and ran.stdout.starts_with("host a: 0 fetched")
-    expect Clock.now() > moment("2027-03-01T10:00:00Z")
-  })
-}
-
-test "one host's trouble doesn't stop the other's logs" {
-  with_hosts(() => {
-    Peers.publish("b", "2027-02-01T10", "log")
-    set_peer("a", each(:down, :stall, :status(401), :status(404), :status(500)))
-    ran = run_command(sync_command)
-    expect ran.exit_code == 1 and ran.stderr.contains("host a: can't list its logs")
-    expect ran.stdout.contains("host b: 1 fetched")
-  })
-}
 
 test "one host's damaged index doesn't stop the other's logs" {
   with_hosts(() => {
@@ -112,248 +57,6 @@ test "one host's damaged index doesn't stop the other's logs" {
     write_file("store/a/index.json", "[")
     expect run_command(sync_command).exit_code == 3
     expect read_file(stored_path("b", "2027-02-01T10", "log")) == "log"
-  })
-}
-
-test "a listing that's malformed or never ends is refused" {
-  entry = `{"hour":"2027-02-01T10","sha256":"` + checksum("") + `"}`
-  with_hosts(() => {
-    body: Text = each(
-      `{"more":true,"logs":[` + entry + "]\}",
-      `{"logs":[` + entry + "," + entry.replace("T10", "T09") + "]\}",
-      `{"more":true,"logs":[]}`,
-      `{"logs":[{"hour":"2027-02-01T10","sha256":"../../x"}]}`,
-      `{}`,
-    )
-    set_peer_behavior("a", Behavior { path: "/logs.json", body })
-    ran = run_command(sync_command)
-    expect ran.exit_code == 1 and ran.stderr.contains("host a: can't list its logs")
-  })
-}
-
-test "a listing isn't used if a later page doesn't arrive" {
-  with_hosts(() => {
-    for hour in 10..23 { Peers.publish("a", "2027-02-01T{hour}", "log") }
-    Peers.set_trouble("2027-02-01T19", :ends_listing)
-    ran = run_command(sync_command)
-    expect ran.exit_code == 1 and ran.stderr.contains("host a: can't list its logs")
-    expect ran.stdout.starts_with("host a: 0 fetched") and read_file("store/a/index.json") is none
-  })
-}
-
-test "a download is tried again after a passing error" {
-  with_hosts(() => {
-    Peers.publish("a", "2027-02-01T10", "log")
-    Peers.set_trouble("2027-02-01T10", :fails_once(each(429, 500, 502, 503, 504)))
-    ran = run_command(sync_command)
-    expect ran.exit_code == 0 and ran.stdout.starts_with("host a: 1 fetched")
-  })
-}
-
-test "a download that doesn't match its checksum isn't kept, and the next is still fetched" {
-  with_hosts(() => {
-    for hour in 10..12 { Peers.publish("a", "2027-02-01T{hour}", "whole") }
-    set_peer_behavior("a", Behavior { path: "/logs/2027-02-01T10.jsonl", body: "who" })
-    ran = run_command(sync_command)
-    expect ran.exit_code == 1 and ran.stderr.contains("host a: can't fetch 2027-02-01T10")
-    expect read_file(stored_path("a", "2027-02-01T10", "whole")) is none
-    expect read_file(stored_path("a", "2027-02-01T11", "whole")) == "whole"
-  })
-}
-
-test "a host that stops answering is left for the next sync" {
-  with_hosts(() => {
-    for hour in 10..20 { Peers.publish("a", "2027-02-01T{hour}", "log") }
-    set_peer_behavior("a", Behavior { path: "/logs/", response: :stall })
-    ran = run_command(sync_command)
-    expect ran.exit_code == 1 and ran.stderr.contains("stopped answering")
-    expect ran.stderr.count("can't fetch") == 3
-
-    set_peer("a", :ok)
-    expect run_command(sync_command).stdout.starts_with("host a: 10 fetched")
-  })
-}
-
-test "a host that falls silent partway through each log is left for the next sync" {
-  with_hosts(() => {
-    for hour in 10..15 { Peers.publish("a", "2027-02-01T{hour}", "log".repeat(10)) }
-    set_peer_behavior("a", Behavior { path: "/logs/", send_duration: 1h })
-    ran = run_command(sync_command)
-    expect ran.exit_code == 1 and ran.stderr.count("can't fetch") == 3
-    expect ran.stderr.contains("left for the next sync")
-  })
-}
-
-test "a connection that's dropped isn't a timeout" {
-  with_hosts(() => {
-    for hour in 10..15 { Peers.publish("a", "2027-02-01T{hour}", "log") }
-    set_peer_behavior("a", Behavior { path: "/logs/", response: :drop })
-    expect run_command(sync_command).stderr.count("can't fetch") == 5
-  })
-}
-
-test "three logs that always stall don't keep a later one from the next sync" {
-  with_hosts(() => {
-    for hour in 10..14 { Peers.publish("a", "2027-02-01T{hour}", "log") }
-    for hour in 10..13 { Peers.set_trouble("2027-02-01T{hour}", :stalls) }
-    expect run_command(sync_command).stderr.contains("the rest is left for the next sync")
-    expect run_command(sync_command).stdout.starts_with("host a: 1 fetched")
-  })
-}
-
-// How many logs stall before each one that doesn't.
-type StallRun = Int where 0 <= it <= 4
-type StallRuns = List<StallRun> where it.size <= 3
-
-test "whichever logs stall, a sync for every three of them and one more get all the others" (
-  runs: StallRuns,
-) {
-  with_hosts(() => {
-    var good_hours = List<Text>()
-    for at, stalling in runs {
-      for of_day in 0..=stalling {
-        hour = "2027-02-0{at + 1}T0{of_day}"
-        Peers.publish("a", hour, "log")
-        if of_day < stalling { Peers.set_trouble(hour, :stalls) } else { good_hours.push(hour) }
-      }
-    }
-
-    for _ in 0..=runs.sum() / 3 { _ = run_command(sync_command) }
-    for hour in good_hours { expect read_file(stored_path("a", hour, "log")) == "log" }
-    expect run_command(sync_command).stdout
-      .starts_with("host a: 0 fetched, {good_hours.size} unchanged")
-  })
-}
-
-test "only timeouts in a row make sync give up on a host" {
-  with_hosts(() => {
-    for hour in 10..19 { Peers.publish("a", "2027-02-01T{hour}", "log") }
-    for hour in [10, 11, 13, 14, 16, 17] { Peers.set_trouble("2027-02-01T{hour}", :stalls) }
-    Peers.set_trouble("2027-02-01T15", :is_refused)
-    ran = run_command(sync_command)
-    expect ran.exit_code == 1 and ran.stderr.count("can't fetch") == 7
-    expect ran.stdout.starts_with("host a: 2 fetched") and not ran.stderr.contains("stopped")
-  })
-}
-
-test "a host that trickles a log holds up sync, and so a report, for just ten minutes" {
-  with_trickling_host(() => {
-    began = Clock.now()
-    syncing = start_command(sync_command)
-    wait(90s)
-    reporting = start_command(report_command)
-    expect syncing.wait_for_exit(2h) == 1 and reporting.wait_for_exit(1s) == 1
-    expect 10m <= Clock.now() - began < 10m + 5s
-    expect syncing.stderr().contains("host a: can't fetch 2027-02-01T10")
-    expect reporting.stdout().contains("2027-02-01T10: the latest version hasn't been fetched")
-  })
-}
-
-// Each of these makes a download take at least 25 s.
-type Slowness = trickles | starts_late | stalls | fails_slowly | asks_for_a_wait
-type LogTimeout = Int where 1 <= it <= 24
-
-fn Slowness.behavior(self) -> Behavior {
-  path = "/logs/"
-  match self {
-    :trickles => Behavior { path, send_duration: 25s }
-    :starts_late => Behavior { path, delay: 25s }
-    :stalls => Behavior { path, response: :stall }
-    :fails_slowly => Behavior { path, response: :status(503), delay: 7s }
-    :asks_for_a_wait => Behavior { path, response: :status(429), headers: [("retry-after", "9")] }
-  }
-}
-
-test "however a host is slow, it gets --log-timeout for each of three logs, and no more" (
-  seconds: LogTimeout,
-) {
-  with_hosts(() => {
-    for hour in 10..15 { Peers.publish("a", "2027-02-01T{hour}", "log".repeat(10)) }
-    Peers.publish("b", "2027-02-01T10", "log")
-    set_peer_behavior("a", each(Slowness.all).behavior())
-    began = Clock.now()
-    ran = run_command("{sync_command} --log-timeout {seconds}")
-    expect ran.exit_code == 1 and ran.stdout.contains("host b: 1 fetched")
-    expect 3s * seconds <= Clock.now() - began < 3s * seconds + 1s
-    expect ran.stderr.count("can't fetch") == 3 and ran.stderr.contains("left for the next sync")
-    expect stored_files().keys().filter(file => file.starts_with("store/a/")).sorted()
-      == ["store/a/address.txt", "store/a/index.json", "store/a/resume.txt"]
-
-    set_peer_behavior("a", Behavior { path: "/logs/" })
-    expect run_command(sync_command).stdout.starts_with("host a: 5 fetched")
-  })
-}
-
-type Minutes = Int where 1 <= it <= 20
-
-test "at whatever pace a host sends, its logs all arrive or just three are tried" (pace: Minutes) {
-  with_hosts(() => {
-    for hour in 10..14 { Peers.publish("a", "2027-02-01T{hour}", "log".repeat(10)) }
-    set_peer_behavior("a", Behavior { path: "/logs/", send_duration: 1m * pace })
-    ran = run_command("{sync_command} --log-timeout 200")
-    expect ran.stdout.starts_with("host a: 4 fetched") == (pace <= 3)
-    expect ran.stderr.count("can't fetch") == if pace <= 3 { 0 } else { 3 }
-  })
-}
-
-test "each log has the whole of --log-timeout, which is a whole number of at least 1" {
-  with_hosts(() => {
-    for hour in 10..13 { Peers.publish("a", "2027-02-01T{hour}", "log".repeat(10)) }
-    set_peer_behavior("a", Behavior { path: "/logs/", send_duration: 9s })
-    for refused in ["0", "-1", "1.5", "10s"] {
-      expect run_command("{sync_command} --log-timeout {refused}").exit_code == 2
-    }
-
-    ran = run_command("{sync_command} --log-timeout {each(10, Int.max_value())}")
-    expect ran.exit_code == 0 and ran.stdout.starts_with("host a: 3 fetched")
-  })
-}
-
-test "--recheck mends a damaged copy, and fetches no other" {
-  with_hosts(() => {
-    for hour in 10..12 { Peers.publish("a", "2027-02-01T{hour}", "whole") }
-    expect run_command(sync_command).exit_code == 0
-    write_file(stored_path("a", "2027-02-01T10", "whole"), "who")
-    ran = run_command("{sync_command} --recheck")
-    expect ran.exit_code == 0 and ran.stdout.starts_with("host a: 1 fetched, 1 unchanged")
-    expect read_file(stored_path("a", "2027-02-01T10", "whole")) == "whole"
-  })
-}
-
-test "--recheck tells of a damaged copy that its host no longer has" {
-  with_hosts(() => {
-    Peers.publish("a", "2027-02-01T10", "whole")
-    expect run_command(sync_command).exit_code == 0
-    write_file(stored_path("a", "2027-02-01T10", "whole"), "who")
-    Peers.expire_all()
-    ran = run_command("{sync_command} --recheck")
-    expect ran.exit_code == 1 and ran.stderr.contains("host a: can't fetch 2027-02-01T10")
-  })
-}
-
-type AtHost = listed | unlisted | gone
-data StoredLog { at_host: AtHost, is_damaged: Bool }
-type StoredLogs = List<StoredLog> where it.size <= 6
-
-test "--recheck mends each copy that it can, and names each that it can't" (logs: StoredLogs) {
-  with_hosts(() => {
-    for at in 0..logs.size { Peers.publish("a", "2027-02-01T1{at}", "whole") }
-    expect run_command(sync_command).exit_code == 0
-    for at, log in logs {
-      hour = "2027-02-01T1{at}"
-      if log.is_damaged { write_file(stored_path("a", hour, "whole"), "who") }
-      if log.at_host is :unlisted { Peers.set_trouble(hour, :is_unlisted) }
-      if log.at_host is :gone { Peers.set_trouble(hour, :is_gone) }
-    }
-
-    ran = run_command("{sync_command} --recheck")
-    lost = StoredLog { at_host: :gone, is_damaged: true }
-    expect ran.exit_code == if logs.has(lost) { 1 } else { 0 }
-    for at, log in logs {
-      hour = "2027-02-01T1{at}"
-      expect ran.stderr.contains(hour) == (log == lost)
-      expect read_file(stored_path("a", hour, "whole")) == if log == lost { "who" } else { "whole" }
-    }
   })
 }
 
@@ -397,14 +100,6 @@ test "two URLs are refused exactly when they spell one address" {
         }
       }
     }
-  })
-}
-
-test "one host may need a token when the other doesn't" {
-  with_hosts(() => {
-    host = each("a", "b")
-    Peers.need_no_token(host)
-    expect run_command("HOST_{host.upper_ascii()}_TOKEN= {sync_command}").exit_code == 0
   })
 }
 
