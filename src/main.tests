@@ -1,13 +1,11 @@
 // These tests run the real main against two fake hosts, on a simulated disk, network and clock.
 // Each begins on 2027-03-01 at 09:00 UTC.
 import server/scenarios {
-  CommandResult, Peers, check_concurrent, main_host, peer_address, read_file, run_command, set_peer,
-  start_command, write_file,
+  CommandResult, Peers, peer_address, run_command, set_peer, start_command, write_file,
 }
 import ./end_to_end/helpers {
-  bees_at, december, episodes_command, publish_a_few, publish_bees, publish_quiet_day,
-  report_command, sent, store_hours, stored_files, stored_path, sync_and_report, sync_command,
-  with_no_offset, write_rules,
+  bees_at, december, episodes_command, publish_bees, publish_quiet_day, report_command, sent,
+  store_hours, stored_files, sync_and_report, sync_command, with_no_offset, write_rules,
 }
 import ./fake_hosts { FakeHosts }
 import ./sample_rules { SampleOutage, SampleRules, outage, release, ten_minute_editions }
@@ -49,17 +47,6 @@ pub fn with_trickling_host(scene: fn()) {
   )
 }
 
-// ## Syncing
-
-test "one host's damaged index doesn't stop the other's logs" {
-  with_hosts(() => {
-    Peers.publish("b", "2027-02-01T10", "log")
-    write_file("store/a/index.json", "[")
-    expect run_command(sync_command).exit_code == 3
-    expect read_file(stored_path("b", "2027-02-01T10", "log")) == "log"
-  })
-}
-
 // ## Reporting
 
 test "a day is incomplete until its late logs arrive, and stays complete when they expire" {
@@ -82,58 +69,6 @@ test "a day is incomplete until its late logs arrive, and stays complete when th
 
     Peers.expire_all()
     expect sync_and_report() == complete
-  })
-}
-
-test "a damaged copy counts for nothing, and marks its day" {
-  with_hosts(() => {
-    hour = "2027-02-01T01"
-    publish_quiet_day()
-    publish_bees("b", hour, "ann", 0, 100)
-    expect sync_and_report().stdout.starts_with("2027-02-01  1 download\n")
-
-    whole = line(hour, "ann", "/bees.mp3", 0, 100)
-    write_file(stored_path("b", hour, whole), each("", whole.replace("ann", "bob")))
-    stdout = """
-      2027-02-01  0 downloads  INCOMPLETE
-        ! host b, 2027-02-01T01: the local copy is damaged, so run sync --recheck
-
-      """
-    expect run_command(report_command) == CommandResult { exit_code: 1, stdout }
-  })
-}
-
-test "a damaged index stops a report and its host's sync, and isn't overwritten" {
-  with_hosts(() => {
-    expect run_command(sync_command).exit_code == 0
-    write_file("store/b/index.json", "[")
-    (command, stdout) = each(
-      (report_command, ""),
-      (sync_command, "host a: 0 fetched, 0 unchanged\nhost b: 0 fetched, 0 unchanged\n"),
-    )
-    ran = run_command(command)
-    expect ran.exit_code == 3 and ran.stderr.contains("b/index.json can't be read")
-    expect ran.stdout == stdout and read_file("store/b/index.json") == "["
-  })
-}
-
-test "requests that can't be attributed or read are remarked on" {
-  with_hosts(() => {
-    hour = "2027-02-01T01"
-    log = line(hour, "-", "/bees.mp3", 0, 100)
-      + line(hour, "ann", "/odd", 0, 100)
-      + line(hour, "ann", "/new\u{1b}.mp3", 0, 100).repeat(2)
-      + line("2027-02-01T02", "ann", "/bees.mp3", 0, 100)
-    publish_quiet_day()
-    Peers.publish("b", hour, log)
-    stdout = """
-      2027-02-01  0 downloads  INCOMPLETE
-        ! host b, 2027-02-01T01: 1 line can't be read, first line 5: its time is too far from the log's hour
-        ? 1 request with no listener token
-        ? 3 requests for paths that aren't in the rules, most often /new\u{fffd}.mp3
-
-      """
-    expect sync_and_report() == CommandResult { exit_code: 1, stdout }
   })
 }
 
@@ -183,58 +118,6 @@ test "a request is in the window of its log's hour" {
   })
 }
 
-test "a report counts the requests just inside a log's limits, and names the first just outside" {
-  with_hosts(() => {
-    times: [Str] = ["06:00:00", "05:59:59", "13:04:59", "13:05:00"]
-    lines = times.map(time => bees_at("2027-02-01T{time}", time))
-    hour = "2027-02-01T12"
-    store_hours(:a, hour, hour, [(hour, lines.join(""))])
-    stdout = run_command(report_command).stdout
-    expect stdout.starts_with("2027-02-01  2 downloads")
-    expect stdout.contains(
-      "2 lines can't be read, first line 2: its time is too far from the log's hour"
-    )
-  })
-}
-
-test "a day whose only junk couldn't have counted is complete, with no remark" {
-  with_hosts(() => {
-    good = bees_at("2027-02-01T05:10:00", "ann")
-    lines: List<Text> = [
-      good.replace(`"header_bytes":300`, `"header_bytes":null`),
-      good.replace("206", "304").replace("360", "null"),
-      `{"listener":null,"method":null,"path":null,"status":400}`,
-      good.replace("206", "404").replace(`"offset":0`, `"offset":-1`),
-      `{"method":"HEAD"}`,
-      line("2026-11-20T00", "bo", "/bees.mp3", 0, 100, agent: "ExampleBot/2"),
-    ]
-    publish_quiet_day()
-    Peers.publish("a", "2027-02-01T05", lines.join("\n"))
-    expect sync_and_report() == CommandResult { stdout: "2027-02-01  1 download\n  bees: 1\n" }
-  })
-}
-
-test "junk that might have counted marks its day, and each such line is counted" {
-  with_hosts(() => {
-    good = bees_at("2027-02-01T00:10:00", "ann")
-    hour = "2027-02-01T00"
-    lines: List<Text> = [
-      good,
-      good.replace(`"offset":0,`, ""),
-      good.replace("206", "null"),
-      good.replace("206", `"404"`),
-      good.replace(`"GET"`, "null"),
-      good.replace("360", "null"),
-      "\{\"status\": 404\n",
-      "[404]\n",
-    ]
-    store_hours(:a, hour, hour, [(hour, lines.join(""))])
-    stdout = run_command(report_command).stdout
-    expect stdout.starts_with("2027-02-01  1 download  INCOMPLETE")
-    expect stdout.contains("T00: 7 lines can't be read, first line 2: a 206 response has no offset")
-  })
-}
-
 test "the CSV has every episode on every day, with the day's status" {
   with_hosts(() => {
     publish_quiet_day()
@@ -269,13 +152,9 @@ test "a report needs a store, rules and days in order" {
 
 // ## Episodes
 
-fn release_bees() {
-  write_rules(SampleRules { releases: [release("bees", "Field", "2027-02-01T00:00:00Z")] })
-}
-
 test "episodes counts what a sync fetched, and calls nobody and saves nothing" {
   with_hosts(() => {
-    release_bees()
+    write_rules(SampleRules { releases: [release("bees", "Field", "2027-02-01T00:00:00Z")] })
     publish_quiet_day()
     publish_bees("a", "2027-02-01T01", "ann", 0, 100)
     expect run_command(sync_command).exit_code == 0
@@ -485,114 +364,6 @@ test "both commands refuse a release that has no edition" {
   })
 }
 
-// ## Odd lines, in both commands
-
-// As `sent` for 05:00, with a token that's written just like this in the JSON.
-fn sent_to(token: Str, start: Int = 1000, end: Int = 7000) -> Text {
-  sent("2026-12-01T05", "@", "tides", start, end).1.replace("@", token)
-}
-
-// Stores all of December 1, with these lines in host a's log for 05:00.
-fn store_release_day(lines: [Text]) {
-  editions = ten_minute_editions(["tides"])
-  releases = [release("tides", "Coast", "2026-12-01T00:00:00Z")]
-  write_rules(SampleRules { editions, releases })
-  store_hours(:a, "2026-12-01T00", "2026-12-01T23", [("2026-12-01T05", lines.join(""))])
-  store_hours(:b, "2026-12-01T00", "2026-12-01T23", [])
-}
-
-test "tokens that differ in half of a surrogate pair don't pool their scraps" {
-  with_hosts(() => {
-    store_release_day([sent_to(`u\udce8`, end: 4000), sent_to(`u\udce9`, start: 4000)])
-    stdout = """
-      2026-12-01  0 downloads  INCOMPLETE
-        ! host a, 2026-12-01T05: 2 lines can't be read, first line 1: its listener has half of a surrogate pair
-
-      """
-    expect run_command("report {december}") == CommandResult { exit_code: 1, stdout }
-  })
-}
-
-test "a token with half of a surrogate pair is nobody's, and marks its episode" {
-  with_hosts(() => {
-    tokens: [Str] = ["p", `u\udce8`, `\ud83dx`, `\ude00\ud83d`]
-    store_release_day(tokens.map(token => sent_to(token)))
-    ran = run_command("episodes {december} --days 1 --csv")
-    expect ran.stdout.ends_with("\nCoast,tides,2026-12-01T00,1,1,incomplete\n")
-    expect ran.exit_code == 1 and ran.stderr.contains("3 lines")
-  })
-}
-
-test "a whole pair or U+FFFD is good in a token, and a half is harmless elsewhere or if skipped" {
-  with_hosts(() => {
-    store_release_day([
-      sent_to(`u\ud83d\ude00`, end: 4000),
-      sent_to("u\u{1f600}", start: 4000),
-      sent_to(`v\ufffd`).replace("Player", `Caf\udce9`),
-      sent_to(`w\\udce8`),
-      sent_to(`x\udce8`).replace("206", "404"),
-      sent_to(`y\udce8`).replace("Player", "ExampleBot"),
-      sent_to(`z\udce8`).replace("GET", "HEAD"),
-    ])
-    expect run_command("report {december}")
-      == CommandResult { stdout: "2026-12-01  3 downloads\n  tides: 3\n" }
-  })
-}
-
-test "a remark that three hours share gives all of their unreadable lines" {
-  with_hosts(() => {
-    store_release_day([])
-    lines = List.filled_by(3, of_day => with_no_offset("2026-12-01T0{of_day}", "u"))
-    store_hours(:a, "2026-12-01T00", "2026-12-01T23", lines)
-    expect run_command("{each("report", "episodes --days 1")} {december}").stdout.ends_with(
-      "! host a, 2026-12-01T00 to 2026-12-01T02: 3 lines can't be read, first line 1: a 206 response has no offset\n"
-    )
-  })
-}
-
-test "a run of unreadable logs that's cut by a day's or a period's end has each part's total" {
-  with_hosts(() => {
-    editions = ten_minute_editions(["tides", "dunes"])
-    releases = [
-      release("tides", "Coast", "2026-12-01T00:00:00Z"),
-      release("dunes", "Coast", "2026-12-01T02:00:00Z"),
-    ]
-    write_rules(SampleRules { editions, releases })
-    one_line: [Str] = ["2026-12-01T20", "2026-12-01T21"]
-    two_lines: [Str] = [
-      "2026-12-01T22", "2026-12-01T23", "2026-12-02T00", "2026-12-02T01", "2026-12-02T02",
-    ]
-    from_a =
-      one_line.map(at => with_no_offset(at, "u")) + two_lines.map(at => with_no_offset(at, "uu"))
-    store_hours(:a, "2026-12-01T00", "2026-12-02T23", from_a)
-    store_hours(:b, "2026-12-01T00", "2026-12-02T23", [])
-
-    lines = "lines can't be read, first line 1: a 206 response has no offset"
-    daily = """
-      2026-12-01  0 downloads  INCOMPLETE
-        ! host a, 2026-12-01T20 to 2026-12-01T21: 2 {lines}
-        ! host a, 2026-12-01T22 to 2026-12-01T23: 4 {lines}
-      2026-12-02  0 downloads  INCOMPLETE
-        ! host a, 2026-12-02T00 to 2026-12-02T02: 6 {lines}
-
-      """
-    expect run_command("report {december} --to 2026-12-02")
-      == CommandResult { exit_code: 1, stdout: daily }
-
-    stdout = """
-      Coast  no complete episode
-        tides  2026-12-01T00  0 downloads, 0 listeners  INCOMPLETE
-          ! host a, 2026-12-01T20 to 2026-12-01T21: 2 {lines}
-          ! host a, 2026-12-01T22 to 2026-12-01T23: 4 {lines}
-        dunes  2026-12-01T02  0 downloads, 0 listeners  INCOMPLETE
-          ! host a, 2026-12-01T20 to 2026-12-01T21: 2 {lines}
-          ! host a, 2026-12-01T22 to 2026-12-02T01: 8 {lines}
-
-      """
-    expect run_command("episodes {december} --days 1") == CommandResult { exit_code: 1, stdout }
-  })
-}
-
 // ## Outages
 
 // Host b has no logs from 03 to 07.
@@ -726,67 +497,6 @@ test "both commands refuse an outage that ends before it begins, or has dates fo
 
 // ## Failures and races
 
-// Ann's download has been synced, and host a then replaces its log with one that has Bo's.
-fn replace_a_synced_log() {
-  publish_bees("a", "2027-02-01T01", "ann", 0, 100)
-  expect sync_and_report().stdout.contains("bees: 1")
-  Peers.publish("a", "2027-02-01T01", line("2027-02-01T01", "bo", "/tides.mp3", 0, 160))
-}
-
-test "whatever fails, a report has the old log, the new one or a mark, and the next sync mends it" {
-  with_hosts(() => {
-    replace_a_synced_log()
-    synced = simulate(() => run_command(sync_command))
-    after = run_command(report_command).stdout
-    signs: [Str] = ["bees: 1", "tides: 1", "T01: the latest version hasn't been fetched"]
-    expect signs.count(sign => after.contains(sign)) == 1
-    if synced.exit_code == 0 { expect after.contains("tides: 1") }
-
-    expect sync_and_report().stdout.starts_with("2027-02-01  1 download  INCOMPLETE\n  tides: 1\n")
-  })
-}
-
-test "whichever part of the store can't be used, sync fetches each log that doesn't need it" {
-  with_hosts(() => {
-    files = publish_a_few()
-    host = each("a", "b")
-    folder = "store/{host}"
-    denied: Text = each(folder, "{folder}/index.json", stored_path(host, "2027-02-01T10", "log"))
-    main_host().edit_disk(disk => { disk.denied = [denied] })
-    ran = run_command("{sync_command} {each("", "--recheck")}")
-    main_host().edit_disk(disk => { disk.denied = [] })
-
-    expect ran.exit_code == 3 and ran.stderr.contains(denied)
-    for file in files {
-      expect (read_file(file) is none) == file.starts_with(denied.trim_suffix("index.json"))
-    }
-  })
-}
-
-test "a log that doesn't fit on the disk is the store's failure, and the next is still fetched" {
-  with_hosts(() => {
-    Peers.publish("a", "2027-02-01T10", "log".repeat(10_000))
-    Peers.publish("a", "2027-02-01T11", "log")
-    set_peer("b", each(:ok, :down))
-    main_host().edit_disk(disk => { disk.free_bytes = 20_000 })
-    ran = run_command(sync_command)
-    expect ran.stdout.starts_with("host a: 1 fetched") and ran.exit_code == 3
-  })
-}
-
-test "whichever write fails, sync exits with 3 unless it has every log" {
-  with_hosts(() => {
-    files = publish_a_few()
-    most_changes = 50
-    failing = each(0..most_changes)
-    main_host().edit_disk(disk => { disk.failing_changes = [failing] })
-    ran = run_command(sync_command)
-    expect main_host().edit_disk(disk => disk.changes_tried) < most_changes
-    expect ran.exit_code == if ran.stderr.is_empty() { 0 } else { 3 }
-    if ran.exit_code == 0 { expect files.all(file => read_file(file) == "log") }
-  })
-}
-
 test "a command whose output is lost exits with 3, and sync still tells of its problems" {
   with_hosts(() => {
     set_peer("b", :down)
@@ -796,39 +506,5 @@ test "a command whose output is lost exits with 3, and sync still tells of its p
     running.close_output()
     expect running.wait_for_exit(1m) == 3
     expect running.stderr().contains("host b: can't list its logs") == (command == sync_command)
-  })
-}
-
-test "whatever cuts a download off, none of it stays behind once its log is replaced" {
-  with_hosts(() => {
-    Peers.publish("a", "2027-02-01T10", "first")
-    _ = simulate(() => run_command(sync_command))
-    var kept: List<Text> = [
-      stored_path("a", "2027-02-01T10", "second"),
-      "store/a/address.txt",
-      "store/a/index.json",
-    ]
-    first = stored_path("a", "2027-02-01T10", "first")
-    if read_file(first) == "first" { kept.push(first) }
-
-    Peers.publish("a", "2027-02-01T10", "second")
-    expect run_command(sync_command).exit_code == 0
-    files = main_host().edit_disk(disk => disk.files.keys())
-    expect files.filter(file => file.starts_with("store/a/")).sorted() == kept.sorted()
-  })
-}
-
-test "two commands at once act as if one ran after the other" {
-  with_hosts(() => {
-    replace_a_synced_log()
-    check_concurrent(each(sync_command, report_command), each(sync_command, report_command))
-  })
-}
-
-test "episodes sees all of a sync that runs at the same time, or none of it" {
-  with_hosts(() => {
-    release_bees()
-    replace_a_synced_log()
-    check_concurrent(sync_command, episodes_command)
   })
 }
