@@ -75,6 +75,14 @@ test "both commands refuse a release that has no edition" {
   })
 }
 
+test "both commands refuse two editions whose paths differ only in an escape" {
+  with_hosts(() => {
+    write_rules(SampleRules { editions: ten_minute_editions(["tides", "%74ides"]) })
+    ran = run_command("{each("episodes", "report")} {december}")
+    expect ran.exit_code == 2 and ran.stdout == "" and ran.stderr.contains("two editions")
+  })
+}
+
 test "a command whose output is lost exits with 3, and sync still tells of its problems" {
   with_hosts(() => {
     set_peer("b", :down)

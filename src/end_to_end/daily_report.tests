@@ -2,11 +2,11 @@
 import server/scenarios { CommandResult, Peers, run_command }
 import /src/fake_hosts { FakeHosts }
 import /src/main { with_hosts }
-import /src/sample_rules { SampleRules }
+import /src/sample_rules { SampleRules, edition, ten_minute_editions }
 import /src/samples { line }
 import ./helpers {
-  bees_at, publish_bees, publish_quiet_day, report_command, store_hours, sync_and_report,
-  sync_command, write_rules,
+  bees_at, december, publish_bees, publish_quiet_day, report_command, sent, store_hours,
+  sync_and_report, sync_command, write_rules,
 }
 
 with scenarios
@@ -55,6 +55,97 @@ test "the CSV has every episode on every day, with the day's status" {
       """
     expect run_command("{report_command} --to 2027-02-02 --csv")
       == CommandResult { exit_code: 1, stdout, stderr }
+  })
+}
+
+test "remarks on tokens and paths leave a day complete, and stay out of the CSV" {
+  with_hosts(() => {
+    var editions = ten_minute_editions(["tides", "reefs"])
+    editions[0].episode = `tides, "live"`
+    write_rules(SampleRules { editions })
+    store_hours(:a, "2026-12-01T00", "2026-12-01T23", [
+      sent("2026-12-01T05", "p-"),
+      sent("2026-12-01T05", "q", "Reefs"),
+      ("2026-12-01T05", line("2026-12-01T05", "r", "/Reefs.mp3?x=1", 1000, 7000)),
+      ("2026-12-01T05", line("2026-12-01T05", "p", "/cover.JPG", 0, 500)),
+    ])
+    store_hours(:b, "2026-12-01T00", "2026-12-01T23", [
+      ("2026-12-01T09", line("2026-12-01T09", "s", "/", 0, 10)),
+      sent("2026-12-01T09", " "),
+    ])
+
+    no_token = "? 2 requests with no listener token"
+    unknown = "? 3 requests for paths that aren't in the rules, most often /Reefs.mp3"
+    text = "2026-12-01  1 download\n  tides, \"live\": 1\n  {no_token}\n  {unknown}\n"
+    expect run_command("report {december}") == CommandResult { stdout: text }
+
+    stdout = """
+      date,episode,downloads,status
+      2026-12-01,reefs,0,complete
+      2026-12-01,"tides, ""live""\",1,complete
+
+      """
+    stderr = "2026-12-01 {no_token}\n2026-12-01 {unknown}\n"
+    expect run_command("report {december} --csv") == CommandResult { stdout, stderr }
+  })
+}
+
+// ## Piecing scraps together
+
+test "a percentage is of the audio alone, and is rounded up" {
+  with_hosts(() => {
+    // Half of the audio has arrived once the first 1,001 bytes have.
+    editions = [edition("tides", "/tides.mp3", 600, [(100, 500), (900, 1501)])]
+    write_rules(SampleRules { threshold: :percent(50), editions })
+    store_hours(:a, "2026-12-01T00", "2026-12-01T23", [
+      sent("2026-12-01T05", "pq", start: 0, end: 950),
+      sent("2026-12-01T05", "r", start: 0, end: 1000),
+      sent("2026-12-01T05", "s", start: 0, end: 1001),
+    ])
+    store_hours(:b, "2026-12-01T00", "2026-12-01T23", [
+      sent("2026-12-01T09", "p", start: 300, end: 1001),
+      sent("2026-12-01T09", "q", start: 300, end: 1000),
+    ])
+    expect run_command("report {december}")
+      == CommandResult { stdout: "2026-12-01  2 downloads\n  tides: 2\n" }
+  })
+}
+
+test "a short episode is needed whole, and scraps join within one edition, however it's escaped" {
+  with_hosts(() => {
+    var editions = ten_minute_editions(["tides", "tides-low"])
+    editions.push(edition("trailer", "/trailer.mp3", 30, [(0, 3000)]))
+    editions.push(edition("cafe", "/café.mp3", 600, [(1000, 61_000)]))
+    write_rules(SampleRules { editions })
+    store_hours(:a, "2026-12-01T00", "2026-12-01T23", [
+      sent("2026-12-01T05", "p", "trailer", 0, 3000),
+      sent("2026-12-01T05", "q", "trailer", 0, 2999),
+      sent("2026-12-01T05", "p", end: 4000),
+      ("2026-12-01T05", line("2026-12-01T05", "r", "/caf%C3%A9.mp3?from=feed", 1000, 4000)),
+    ])
+    store_hours(:b, "2026-12-01T00", "2026-12-01T23", [
+      sent("2026-12-01T09", "p", "tides-low", start: 4000),
+      sent("2026-12-01T09", "r", "caf%c3%a9", start: 4000),
+    ])
+    expect run_command("report {december}")
+      == CommandResult { stdout: "2026-12-01  2 downloads\n  cafe: 1\n  trailer: 1\n" }
+  })
+}
+
+test "a report looks back to the start of its window for scraps, but not for remarks" {
+  with_hosts(() => {
+    // One of these windows begins at 18:00 on December 1.
+    write_rules(SampleRules { window_hours: 42, editions: ten_minute_editions(["tides"]) })
+    store_hours(:a, "2026-12-01T00", "2026-12-02T23", [
+      sent("2026-12-01T17", "p", end: 4000),
+      sent("2026-12-01T17", "s"),
+      sent("2026-12-01T18", "q", end: 4000),
+      sent("2026-12-01T18", "r-"),
+    ])
+    from_b = [sent("2026-12-02T01", "pq", start: 4000), sent("2026-12-02T01", "rs")]
+    store_hours(:b, "2026-12-01T00", "2026-12-02T23", from_b, missing: ["2026-12-01T17"])
+    expect run_command("report --store store --rules rules.json --from 2026-12-02")
+      == CommandResult { stdout: "2026-12-02  2 downloads\n  tides: 2\n" }
   })
 }
 

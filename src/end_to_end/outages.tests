@@ -1,10 +1,10 @@
 // Which missing logs an outage excuses.
-import server/scenarios { CommandResult, Peers, run_command }
+import server/scenarios { CommandResult, Peers, remove_file, run_command, write_file }
 import /src/archives { HostName }
 import /src/fake_hosts { FakeHosts }
 import /src/main { with_hosts }
 import /src/sample_rules { SampleOutage, SampleRules, outage, release, ten_minute_editions }
-import ./helpers { december, sent, store_hours, write_rules }
+import ./helpers { december, sent, store_hours, stored_path, write_rules }
 
 with scenarios
 with Peers = FakeHosts.new()
@@ -126,6 +126,36 @@ test "an outage doesn't move the store's newest hour, so an episode past that is
       """
     expect run_command("episodes {december} --to 2026-12-02 --days 1")
       == CommandResult { exit_code: 1, stdout }
+  })
+}
+
+// ## Both commands
+
+test "neither command excuses a log that was listed, but is unfetched or damaged" {
+  with_hosts(() => {
+    editions = ten_minute_editions(["tides"])
+    releases = [release("tides", "Coast", "2026-12-01T00:00:00Z")]
+    outages = [outage("b", "2026-12-01T03", "2026-12-01T03")]
+    write_rules(SampleRules { editions, releases, outages })
+    (hour, log) = sent("2026-12-01T05", "p")
+    store_hours(:a, "2026-12-01T00", "2026-12-01T23", [(hour, log), sent("2026-12-01T09", "q")])
+    write_file(stored_path("a", hour, log), sent(hour, "x").1)
+    store_hours(:b, "2026-12-01T00", "2026-12-01T23", [])
+    for of_day in [3, 4] { remove_file(stored_path("b", "2026-12-01T0{of_day}", "")) }
+
+    damaged = "! host a, 2026-12-01T05: the local copy is damaged, so run sync --recheck"
+    unfetched = "! host b, 2026-12-01T03 to 2026-12-01T04: the latest version hasn't been fetched"
+    daily = "2026-12-01  1 download  INCOMPLETE\n  tides: 1\n  {damaged}\n  {unfetched}\n"
+    expect run_command("report {december}") == CommandResult { exit_code: 1, stdout: daily }
+
+    stdout = """
+      Coast  no complete episode
+        tides  2026-12-01T00  1 download, 1 listener  INCOMPLETE
+          {damaged}
+          {unfetched}
+
+      """
+    expect run_command("episodes {december} --days 1") == CommandResult { exit_code: 1, stdout }
   })
 }
 
