@@ -8,10 +8,10 @@ import ./archives { Archive }
 import ./hours { Hour, midnight, window_start }
 import ./ledger as ledgers { Credit, Entry, Ledger, Stretch }
 import ./logs {
-  Flaw, Gap, add_gap, has_only_read, is_accounted_for, is_excused, met_flaw, was_absent, was_opened,
-  was_read,
+  Gap, Recorder, add_gap, has_only_read, is_accounted_for, is_excused, met_flaw, was_absent,
+  was_opened, was_read,
 }
-import ./requests
+import ./requests { Request }
 import ./rules { Rules }
 import ./windows { Download, Window }
 
@@ -19,17 +19,51 @@ pub data Day {
   date: time.Date,
   downloads: Map<Text, Int> = Map(),  // by episode
   gaps: List<Gap> = [],  // in the day itself, or earlier in the window that it begins in
-  requests_with_no_token: Int = 0,
+  unattributed: Unattributed = Unattributed {},
+}
+
+// The requests that were left out for want of a listener or an edition.
+pub data Unattributed {
+  with_no_token: Int = 0,
   unknown_paths: Map<Text, Int> = Map(),  // with the number of requests for each
 }
 
 pub fn Day.is_complete(self) -> Bool { @gaps.is_empty() }
 
-// What's carried from one hour to the next: the window that's under way, and the gaps in it.
+// What's carried from one hour to the next.
 data Tally {
-  window: Window,
-  gaps: List<Gap> = [],
+  window: Window,                                // the one that's under way
+  unattributed: Unattributed = Unattributed {},  // since midnight
   ledger: ProofOnly<Ledger> = proof_only(Ledger {}),
+}
+
+Tally is Recorder {
+  fn record(edit self, hour: Hour, request: Request, _network: Rules) {
+    match request {
+      :delivery(delivery) => {
+        @window.record(delivery)
+        ledgers.enter(edit @ledger, hour, delivery)
+      }
+      :no_token => @unattributed.with_no_token += 1
+      :unknown_path(path) => @unattributed.unknown_paths.increment(path)
+      :excluded | :unreadable(_) => {}
+    }
+  }
+
+  spec fn has_taken_in(self, had: Tally, entry: Entry, is_read: Bool, _network: Rules) -> Bool {
+    @ledger.entries.has(entry) == (had.ledger.entries.has(entry) or is_read)
+  }
+
+  // The window keeps up with the ledger, no other hour's entries change, and nobody is counted.
+  spec fn follows_on(self, had: Tally, hour: Hour, network: Rules) -> Bool {
+    now = hour.number()
+    (not had.has_audio_through(now, network) or @has_audio_through(now, network))
+      and (every entry: Entry {
+        entry.hour.number() == now or @ledger.entries.has(entry) == had.ledger.entries.has(entry)
+      })
+      and @ledger.credits == had.ledger.credits
+      and identical(@window.counted, had.window.counted)
+  }
 }
 
 // Whether the ledger has just the deliveries that were read, and the days' figures follow from
@@ -97,7 +131,7 @@ pub fn count(sources: [Archive], network: Rules, first: time.Date, last: time.Da
     last Archive.open_log(_, hour) returned _ and identical(used, network)
   }
 
-  var days = List<Day>(), tally = Tally { window: Window(network.editions) }
+  var days = List<Day>(), tally = Tally { window: Window(network.editions) }, gaps = List<Gap>()
   start = start_of_window(first, network)
   proof ledgers.begins_in_step(tally.window, midnight(start), network)
   for at, date in start.through(last) {
@@ -105,7 +139,7 @@ pub fn count(sources: [Archive], network: Rules, first: time.Date, last: time.Da
 
     invariant has_only_read(midnight(start), now)
     invariant is_accounted_for(sources, midnight(start), now)
-    invariant tally.gaps.is_empty() == not met_flaw(window_start(now, length), now, network)
+    invariant gaps.is_empty() == not met_flaw(window_start(now, length), now, network)
     invariant tally.is_at_midnight(now, network) and grew_by_reads(Ledger {}, tally.ledger)
     invariant days.size == max(0, now - midnight(first)) / 24
     invariant every i, day in days { midnight(day.date) == midnight(first) + 24 * i }
@@ -116,7 +150,7 @@ pub fn count(sources: [Archive], network: Rules, first: time.Date, last: time.Da
         == not met_flaw(window_start(midnight(day.date), length), midnight(day.date) + 24, network)
     }
 
-    day = count_day(sources, date, network, edit tally)
+    day = count_day(sources, date, network, edit tally, edit gaps)
     if date >= first { days.push(day) }
   }
 
@@ -130,18 +164,25 @@ pub fn count(sources: [Archive], network: Rules, first: time.Date, last: time.Da
   days
 }
 
-fn count_day(sources: [Archive], date: time.Date, network: Rules, edit tally: Tally) -> Day {
+// `gaps` are those of the window that's under way.
+fn count_day(
+  sources: [Archive],
+  date: time.Date,
+  network: Rules,
+  edit tally: Tally,
+  edit gaps: List<Gap>,
+) -> Day {
   from network
   spec begin = midnight(date)
   spec end = begin + 24
-  spec began_whole = (old tally).gaps.is_empty()
+  spec began_whole = (old gaps).is_empty()
   proved require tally.is_at_midnight(begin, network)
   claim has_only_read(begin, end)
   claim if succeeds {
     result.date == date
       and is_accounted_for(sources, begin, end)
       and result.is_complete() == (began_whole and not met_flaw(begin, end, network))
-      and tally.has_gaps_of(begin, end, began_whole, network)
+      and are_gaps_of_window(gaps, begin, end, began_whole, network)
   }
 
   claim if succeeds {
@@ -165,7 +206,7 @@ fn count_day(sources: [Archive], date: time.Date, network: Rules, edit tally: Ta
     invariant day.date == date
       and has_only_read(begin, now)
       and is_accounted_for(sources, begin, now)
-    invariant tally.has_gaps_of(begin, now, began_whole, network)
+    invariant are_gaps_of_window(gaps, begin, now, began_whole, network)
     invariant day.gaps.is_empty()
       == (settled == begin or (began_whole and not met_flaw(begin, settled, network)))
     invariant grew_by_reads((old tally).ledger, tally.ledger)
@@ -175,7 +216,7 @@ fn count_day(sources: [Archive], date: time.Date, network: Rules, edit tally: Ta
 
     hour = Hour { date, of_day }
     spec had = tally.ledger
-    read_hour(sources, hour, network, edit tally, edit day)
+    logs.read_hour(sources, hour, network, edit tally, edit gaps)
     proof ledgers.past_stands(had, tally.ledger, settled, network)
 
     ends_window = hour.place_in_window(network.window_hours) == network.window_hours - 1
@@ -188,17 +229,18 @@ fn count_day(sources: [Archive], date: time.Date, network: Rules, edit tally: Ta
       proof ledgers.settles(tally.ledger, new, date, settled, now + 1, network)
       tally.ledger = proof_only(tally.ledger.with_credits(date, began, new))
       add_downloads(edit day.downloads, new)
-      for gap in tally.gaps { add_gap(edit day.gaps, gap) }
+      for gap in gaps { add_gap(edit day.gaps, gap) }
     }
 
     if ends_window {
       tally.window = Window(network.editions)
-      tally.gaps.clear()
+      gaps.clear()
       spec next = Stretch { window: now + 1, until: now + 1 }
       proof ledgers.starts_empty(tally.ledger.entries, next, network)
     }
   }
 
+  day.unattributed = replace(edit tally.unattributed, Unattributed {})
   day
 }
 
@@ -224,74 +266,4 @@ fn start_of_window(date: time.Date, network: Rules) -> time.Date {
 
   hours_before = Hour { date, of_day: 0 }.place_in_window(network.window_hours)
   date.plus_days(-hours_before.ceil_div(24)) else hours.earliest.date  // No log can be older.
-}
-
-fn read_hour(sources: [Archive], hour: Hour, network: Rules, edit tally: Tally, edit day: Day) {
-  spec now = hour.number()
-  spec began_whole = (old tally).gaps.is_empty()
-  claim has_only_read(now, now + 1) and day.has_same_figures(old day)
-  claim if succeeds {
-    is_accounted_for(sources, now, now + 1)
-      and tally.gaps.is_empty() == (began_whole and not met_flaw(now, now + 1, network))
-      and tally.has_taken_in(now, old tally, network)
-  }
-
-  for at, archive in sources {
-    invariant has_only_read(now, now + 1) and day.has_same_figures(old day)
-    invariant is_accounted_for(sources[..at], now, now + 1)
-    invariant tally.gaps.is_empty() == (began_whole and not met_flaw(now, now + 1, network))
-    invariant tally.has_taken_in(now, old tally, network)
-
-    flaw = read_log(archive, hour, network, edit tally, edit day) else continue
-    add_gap(edit tally.gaps, Gap { host: archive.host, first: hour, last: hour, flaw })
-  }
-}
-
-// Records the log's deliveries in `tally`, and what couldn't be attributed in `day`.
-fn read_log(
-  archive: Archive,
-  hour: Hour,
-  network: Rules,
-  edit tally: Tally,
-  edit day: Day,
-) -> Flaw? {
-  spec now = hour.number()
-  claim has_only_read(now, now + 1) and day.has_same_figures(old day)
-  claim if succeeds { was_opened(archive, now) or was_absent(archive, now) }
-  claim if succeeds { (result is not none) == met_flaw(now, now + 1, network) }
-  claim if succeeds { tally.has_taken_in(now, old tally, network) }
-  claim tally.gaps == (old tally).gaps
-
-  flaw = logs.read(
-    archive,
-    hour,
-    network,
-    line => record_line(line, hour, network, edit tally, edit day),
-  )
-  prove (flaw is some(:unreadable(_))) == requests.read_line returned :unreadable(_)
-  flaw
-}
-
-// Returns why the line can't be read, if it can't.
-fn record_line(line: [u8], hour: Hour, network: Rules, edit tally: Tally, edit day: Day) -> Text? {
-  claim before requests.read_line(text, _, _) { text == line }
-  claim line.trim().is_empty() == requests.read_line never called
-  claim every requests.read_line(_, asked, _) returned _ { asked == hour }
-  claim (result is not none) == requests.read_line returned :unreadable(_)
-  claim day.has_same_figures(old day) and tally.gaps == (old tally).gaps
-  claim tally.has_taken_in(hour.number(), old tally, network)
-
-  if line.trim().is_empty() { return none }
-  match requests.read_line(line, hour, network) {
-    :delivery(delivery) => {
-      tally.window.record(delivery)
-      ledgers.enter(edit tally.ledger, hour, delivery)
-    }
-    :excluded => {}
-    :no_token => day.requests_with_no_token += 1
-    :unknown_path(path) => day.unknown_paths.increment(path)
-    :unreadable(reason) => return reason
-  }
-
-  none
 }

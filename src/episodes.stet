@@ -8,11 +8,11 @@ import ./archives { Archive }
 import ./hours { Hour, window_start }
 import ./ledger { Entry, Ledger }
 import ./logs {
-  Flaw, Gap, add_gap, has_only_read, is_accounted_for, is_excused, is_in_gap, met_flaw, was_absent,
-  was_opened, was_read,
+  Gap, Recorder, grew_by_flaws, has_only_read, is_accounted_for, is_excused, is_in_gap, met_flaw,
+  was_absent, was_opened, was_read,
 }
 import ./periods { Counter, Days, Figures, Period }
-import ./requests
+import ./requests { Request }
 import ./rules { Release, Rules }
 
 pub type Status = incomplete | running | complete
@@ -23,6 +23,38 @@ pub data Episode {
   gaps: List<Gap>,
   status: Status,
   ledger: ProofOnly<Ledger> = proof_only(Ledger {}),
+}
+
+// A counter for each episode that isn't finished yet, by its name.
+data Tally { counters: Map<Text, Counter> = Map() }
+
+Tally is Recorder {
+  fn record(edit self, hour: Hour, request: Request, network: Rules) {
+    :delivery(delivery) = request else return
+    episode = network.editions[delivery.edition].episode
+    if edit @counters.get(episode) is some(counter) { counter.record(hour, delivery) }
+  }
+
+  spec fn has_taken_in(self, had: Tally, entry: Entry, is_read: Bool, network: Rules) -> Bool {
+    every episode: Text {
+      if @counters.get(episode) is some(counter) and had.counters.get(episode) is some(earlier) {
+        counter.ledger.entries.has(entry)
+          == (earlier.ledger.entries.has(entry)
+            or (is_read and is_for(entry, episode, counter.period, network)))
+      }
+    }
+  }
+
+  // No counter is new, and each keeps its period and its rules.
+  spec fn follows_on(self, had: Tally, _hour: Hour, _network: Rules) -> Bool {
+    every episode: Text {
+      if @counters.get(episode) is some(counter) {
+        had.counters.get(episode) is some(earlier)
+          and counter.period == earlier.period
+          and identical(counter.network, earlier.network)
+      }
+    }
+  }
 }
 
 // Whether the hour is no later than the store's newest.
@@ -112,9 +144,10 @@ pub fn count(
     .filter(release => first <= release.hour.date <= last)
     .sorted_by(release => (release.hour.number(), release.episode[..]))
 
-  var counters = Map<Text, Counter>()
+  var tally = Tally {}
   for release in releases {
-    counters[release.episode] = Counter(Period(release.hour, days, network.window_hours), network)
+    tally.counters[release.episode] =
+      Counter(Period(release.hour, days, network.window_hours), network)
   }
 
   // Periods have one length, so they end in the order in which they begin.
@@ -124,9 +157,9 @@ pub fn count(
     invariant has_only_read(hours.earliest.number(), next)
       and hours.earliest.number() <= next <= on_record
     invariant grew_by_flaws([], all_gaps, network)
-    invariant are_up_to_date(counters, network)
+    invariant are_up_to_date(tally.counters, network)
     invariant every later in releases {
-      if counters.get(later.episode) is some(counter) {
+      if tally.counters.get(later.episode) is some(counter) {
         counter.period == Period(later.hour, days, length)
       }
     }
@@ -147,7 +180,7 @@ pub fn count(
 
     period = Period(release.hour, days, network.window_hours)
     until = min(period.end, on_record)
-    read_hours(sources, max(next, period.lead_in), until, network, edit counters, edit all_gaps)
+    read_hours(sources, max(next, period.lead_in), until, network, edit tally, edit all_gaps)
     prove every later in releases[at..] {
       period.lead_in <= window_start(later.hour.number(), length)
     } by {
@@ -155,7 +188,7 @@ pub fn count(
     }
 
     next = until
-    counter = counters.swap_remove(release.episode) else panic("no episode is released twice")
+    counter = tally.counters.swap_remove(release.episode) else panic("no episode is released twice")
     gaps = logs.gaps_within(all_gaps, period.lead_in, period.end)
     prove gaps.is_empty() or is_in_gap(gaps, gaps[0].first.number())
     prove every hour: Hour {
@@ -205,63 +238,21 @@ fn read_hours(
   from: Int,
   until: Int,
   network: Rules,
-  edit counters: Map<Text, Counter>,
+  edit tally: Tally,
   edit gaps: List<Gap>,
 ) {
   claim has_only_read(from, until)
   claim if succeeds {
     is_accounted_for(sources, from, until)
       and grew_by_flaws(old gaps, gaps, network)
-      and grew_by_reads(old counters, counters, network)
+      and grew_by_reads((old tally).counters, tally.counters, network)
   }
 
   for now in from..until {
-    hour = Hour.from_number(now)
-    for at, archive in sources {
-      invariant is_accounted_for(sources[..at], now, now + 1)
-      invariant grew_by_flaws(old gaps, gaps, network)
-        and grew_by_reads(old counters, counters, network)
+    invariant is_accounted_for(sources, from, now)
+    invariant grew_by_flaws(old gaps, gaps, network)
+    invariant grew_by_reads((old tally).counters, tally.counters, network)
 
-      flaw = read_log(archive, hour, network, edit counters) else continue
-      add_gap(edit gaps, Gap { host: archive.host, first: hour, last: hour, flaw })
-    }
+    logs.read_hour(sources, Hour.from_number(now), network, edit tally, edit gaps)
   }
-}
-
-fn read_log(
-  archive: Archive,
-  hour: Hour,
-  network: Rules,
-  edit counters: Map<Text, Counter>,
-) -> Flaw? {
-  spec now = hour.number()
-  claim has_only_read(now, now + 1)
-  claim if succeeds { was_opened(archive, now) or was_absent(archive, now) }
-  claim if succeeds { (result is not none) == met_flaw(now, now + 1, network) }
-  claim if succeeds { grew_by_reads(old counters, counters, network) }
-
-  flaw = logs.read(archive, hour, network, line => record_line(line, hour, network, edit counters))
-  prove (flaw is some(:unreadable(_))) == requests.read_line returned :unreadable(_)
-  flaw
-}
-
-// Returns why the line can't be read, if it can't.
-fn record_line(line: [u8], hour: Hour, network: Rules, edit counters: Map<Text, Counter>) -> Text? {
-  claim before requests.read_line(text, _, _) { text == line }
-  claim line.trim().is_empty() == requests.read_line never called
-  claim every requests.read_line(_, asked, _) returned _ { asked == hour }
-  claim (result is not none) == requests.read_line returned :unreadable(_)
-  claim grew_by_reads(old counters, counters, network)
-
-  if line.trim().is_empty() { return none }
-  match requests.read_line(line, hour, network) {
-    :delivery(delivery) => {
-      episode = network.editions[delivery.edition].episode
-      if edit counters.get(episode) is some(counter) { counter.record(hour, delivery) }
-    }
-    :excluded | :no_token | :unknown_path(_) => {}
-    :unreadable(reason) => return reason
-  }
-
-  none
 }

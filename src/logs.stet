@@ -3,7 +3,7 @@ import io
 import ./archives { Absence, Archive, HostName }
 import ./hours { Hour }
 import ./ledger { Entry }
-import ./requests
+import ./requests { Request }
 import ./rules { Rules }
 
 pub data BadLines { count: Int, first_number: Int, first_reason: Text }
@@ -56,13 +56,57 @@ pub fn gaps_within(gaps: [Gap], from: Int, until: Int) -> List<Gap> {
   parts
 }
 
-// Returns what the log lacks, if anything. Each line goes to `record`, which returns why it can't
-// be read, if it can't.
-pub fn read(archive: Archive, hour: Hour, network: Rules, record: fn([u8]) -> Text?) -> Flaw? {
-  // Whatever the rules say, a log that's on record is never passed over in silence.
-  claim if succeeds and result is none and archive.lists(hour) {
-    was_opened(archive, hour.number())
+// Where a command puts the requests that it reads.
+pub trait Recorder {
+  record(edit self, hour: Hour, request: Request, network: Rules)
+
+  // Whether it has dealt rightly with this entry since it was `had`.
+  spec has_taken_in(self, had: Self, entry: Entry, is_read: Bool, network: Rules) -> Bool
+
+  // Whatever else stays true while it records this hour's requests.
+  spec follows_on(self, had: Self, hour: Hour, network: Rules) -> Bool
+}
+
+// Reads each host's log of the hour. Its requests go to `recorder`, and what it lacks to `gaps`.
+pub fn read_hour<R: Recorder>(
+  sources: [Archive],
+  hour: Hour,
+  network: Rules,
+  edit recorder: R,
+  edit gaps: List<Gap>,
+) {
+  spec now = hour.number()
+  spec began_whole = (old gaps).is_empty()
+  claim has_only_read(now, now + 1)
+  claim if succeeds {
+    is_accounted_for(sources, now, now + 1)
+      and has_recorded(old recorder, recorder, hour, network)
+      and grew_by_flaws(old gaps, gaps, network)
+      and gaps.is_empty() == (began_whole and not met_flaw(now, now + 1, network))
   }
+
+  for at, archive in sources {
+    invariant has_only_read(now, now + 1)
+    invariant is_accounted_for(sources[..at], now, now + 1)
+    invariant has_recorded(old recorder, recorder, hour, network)
+    invariant grew_by_flaws(old gaps, gaps, network)
+    invariant gaps.is_empty() == (began_whole and not met_flaw(now, now + 1, network))
+
+    flaw = read_log(archive, hour, network, edit recorder) else continue
+    add_gap(edit gaps, Gap { host: archive.host, first: hour, last: hour, flaw })
+  }
+}
+
+// Returns what the log lacks, if anything.
+fn read_log<R: Recorder>(archive: Archive, hour: Hour, network: Rules, edit recorder: R) -> Flaw? {
+  spec now = hour.number()
+  claim has_only_read(now, now + 1)
+  claim if succeeds { was_opened(archive, now) or was_absent(archive, now) }
+  claim if succeeds { (result is not none) == met_flaw(now, now + 1, network) }
+  claim if succeeds { has_recorded(old recorder, recorder, hour, network) }
+
+  // Whatever the rules say, a log that's on record is never passed over in silence.
+  claim if succeeds and result is none and archive.lists(hour) { was_opened(archive, now) }
 
   // A log that opens is read to its end.
   claim if succeeds {
@@ -80,11 +124,11 @@ pub fn read(archive: Archive, hour: Hour, network: Rules, record: fn([u8]) -> Te
   var line_number = 0, bad_lines: BadLines? = none
   log.each_line(line => {
     // Every line is passed on, just as it's written.
-    claim pass_on called
-    claim before pass_on(text, _) { text == line }
+    claim record_line called
+    claim before record_line(text, _, _, _) { text == line }
 
     line_number += 1
-    reason = pass_on(line, record) else return
+    reason = record_line(line, hour, network, edit recorder) else return
     if edit bad_lines is some(bad) {
       bad.count += 1
     } else {
@@ -92,11 +136,24 @@ pub fn read(archive: Archive, hour: Hour, network: Rules, record: fn([u8]) -> Te
     }
   })
 
+  prove (bad_lines is not none) == requests.read_line returned :unreadable(_)
   :unreadable(try bad_lines)
 }
 
-// A claim can name this function's calls, but not a closure's.
-fn pass_on(line: [u8], record: fn([u8]) -> Text?) -> Text? { record(line) }
+// Returns why the line can't be read, if it can't.
+fn record_line<R: Recorder>(line: [u8], hour: Hour, network: Rules, edit recorder: R) -> Text? {
+  claim before requests.read_line(text, _, _) { text == line }
+  claim line.trim().is_empty() == requests.read_line never called
+  claim every requests.read_line(_, asked, _) returned _ { asked == hour }
+  claim (result is not none) == requests.read_line returned :unreadable(_)
+  claim has_recorded(old recorder, recorder, hour, network)
+
+  if line.trim().is_empty() { return none }
+  request = requests.read_line(line, hour, network)
+  if request is :unreadable(reason) { return reason }
+  recorder.record(hour, request, network)
+  none
+}
 
 // ## What claims can say of the logs that a function has read
 
@@ -116,6 +173,13 @@ pub spec fn met_flaw(from: Int, until: Int, network: Rules) -> Bool {
     })
 }
 
+// Whether the gaps have gained just the hours in which a flaw was met.
+pub spec fn grew_by_flaws(had: [Gap], has: [Gap], network: Rules) -> Bool {
+  every hour: Int {
+    is_in_gap(has, hour) == (is_in_gap(had, hour) or met_flaw(hour, hour + 1, network))
+  }
+}
+
 pub spec fn was_opened(archive: Archive, number: Int) -> Bool {
   any Archive.open_log(asked, hour) returned _ {
     identical(asked, archive) and hour.number() == number
@@ -132,6 +196,12 @@ pub spec fn was_read(entry: Entry) -> Bool {
   any requests.read_line(_, hour, _) returned :delivery(delivery) {
     hour == entry.hour and delivery == entry.delivery
   }
+}
+
+// Whether the recorder has taken in what was read for this hour, and nothing else.
+pub spec fn has_recorded<R: Recorder>(had: R, has: R, hour: Hour, network: Rules) -> Bool {
+  has.follows_on(had, hour, network)
+    and every entry: Entry { has.has_taken_in(had, entry, was_read(entry), network) }
 }
 
 pub spec fn has_only_read(from: Int, until: Int) -> Bool {

@@ -40,12 +40,13 @@ pub fn as_csv(counted: [Day], episodes: [Text]) -> Text {
 // Says which logs the day lacks, and which of its requests couldn't be attributed.
 pub fn remarks(day: Day) -> List<Text> {
   var lines = describe_gaps(day.gaps)
-  if day.requests_with_no_token > 0 {
-    lines.push("? {in_requests(day.requests_with_no_token)} with no listener token")
+  left_out = day.unattributed
+  if left_out.with_no_token > 0 {
+    lines.push("? {in_requests(left_out.with_no_token)} with no listener token")
   }
 
-  if day.unknown_paths.entry_list().max_by(entry => entry.value) is some(commonest) {
-    total = in_requests(day.unknown_paths.values().sum())
+  if left_out.unknown_paths.entry_list().max_by(entry => entry.value) is some(commonest) {
+    total = in_requests(left_out.unknown_paths.values().sum())
     lines.push("? {total} for paths that aren't in the rules, most often {commonest.key}")
   }
 

@@ -1,12 +1,6 @@
 // What the helpers of `count` claim, and its loops keep true.
 part of episodes
 
-spec fn grew_by_flaws(had: [Gap], has: [Gap], network: Rules) -> Bool {
-  every hour: Int {
-    is_in_gap(has, hour) == (is_in_gap(had, hour) or met_flaw(hour, hour + 1, network))
-  }
-}
-
 // Whether each counter has gained what was read for its episode, and nothing else.
 spec fn grew_by_reads(had: Map<Text, Counter>, has: Map<Text, Counter>, network: Rules) -> Bool {
   every episode: Text {
