@@ -1,3 +1,4 @@
+import json
 import ./sample_rules { network }
 import ./samples { hour }
 
@@ -146,6 +147,13 @@ test "a token may have a real U+FFFD, but no byte that would only be read as one
   expect read_latin(line.replace("ann", written))
     is :delivery(Delivery { listener: "\u{fffd}", .. })
   expect read_latin(line.replace("ann", "{written}~")) == :unreadable("must be JSON in UTF-8")
+}
+
+test "a bad byte in a token is named before a far time, and that before half of a pair" {
+  far = good_line.replace("09:30:00", "11:00:00")
+  expect read_latin(far.replace("ann", `~\udce9`)) == :unreadable("must be JSON in UTF-8")
+  expect read_latin(far.replace("ann", `\udce9`))
+    == :unreadable("its time is too far from the log's hour")
 }
 
 test "any bytes beyond ASCII may be in an agent, and any that are UTF-8 in a token" (
