@@ -116,7 +116,7 @@ test "an outage excuses only its own host, and only its own hours" {
   missing: [Text] = ["2027-02-01T22", "2027-02-01T23", "2027-02-02T00", "2027-02-02T01"]
   sources = HostName.all.map(host => archive(host, [], missing))
   days = counted(sources, 168, first: 3, outages: [outage("b", "2027-02-01T23", "2027-02-02T00")])
-  expect report.remarks(days[0]) == [
+  expect report.day_remarks(days[0]) == [
     "! host a, 2027-02-01T22 to 2027-02-02T01: no log was listed",
     "! host b, 2027-02-01T22: no log was listed",
     "! host b, 2027-02-02T01: no log was listed",

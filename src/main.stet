@@ -12,13 +12,13 @@ import system
 import tasks
 import time
 import web
-import ./archives { HostName }
+import ./archives { Archive, HostName }
 import ./days
 import ./episodes
 import ./hosts
 import ./periods
-import ./report
-import ./rules
+import ./report { Report }
+import ./rules { Rules }
 import ./shows
 import ./sync
 
@@ -97,14 +97,25 @@ fn run_sync(store: Path, options: sync.Options) -> u8 {
   exit_code
 }
 
-fn count_stored(
+fn run_count<E>(
   store: Path,
-  network: rules.Rules,
-  first: time.Date,
-  last: time.Date,
-) -> List<days.Day> {
+  rules_file: Path,
+  count: fn([Archive], Rules) -> Report fails E,
+) -> u8 {
+  network = rules.parse(io.read(rules_file)) catch e {
+    return io.report(exit_bad_setup, "podcount: can't use the rules: {e}")
+  }
+
+  counted = with_archives(store, sources => count(sources, network))
+  io.write_stdout(counted.body)
+  for remark in counted.csv_remarks { Log.line(system.unquoted_line(remark)) }
+  if counted.is_complete { 0 } else { exit_incomplete }
+}
+
+// The lock ends before anything is printed, so that a slow reader can't hold up a sync.
+fn with_archives<E>(store: Path, count: fn([Archive]) -> Report fails E) -> Report {
   _lock = io.lock("{store}/", shared: true)
-  days.count(HostName.all.map(host => archives.open(store, host)), network, first, last)
+  count(HostName.all.map(host => archives.open(store, host)))
 }
 
 fn run_report(store: Path, options: ReportOptions) -> u8 {
@@ -129,31 +140,10 @@ fn run_report(store: Path, options: ReportOptions) -> u8 {
   claim never uses network
   claim never uses files except [files.read, io.lock]
 
-  network = rules.parse(io.read(options.rules.path())) catch e {
-    return io.report(exit_bad_setup, "podcount: can't use the rules: {e}")
-  }
-
-  counted = count_stored(store, network, options.from, options.to else options.from)
-  if options.csv {
-    io.write_stdout(report.as_csv(counted, network.episodes()))
-    for day in counted {
-      for remark in report.remarks(day) { Log.line(system.unquoted_line("{day.date} {remark}")) }
-    }
-  } else {
-    io.write_stdout(report.as_text(counted))
-  }
-
-  if counted.all(day => day.is_complete()) { 0 } else { exit_incomplete }
-}
-
-fn count_released(
-  store: Path,
-  network: rules.Rules,
-  options: EpisodesOptions,
-) -> List<episodes.Episode> {
-  _lock = io.lock("{store}/", shared: true)
-  sources = HostName.all.map(host => archives.open(store, host))
-  episodes.count(sources, network, options.from, options.to else options.from, options.days)
+  run_count(store, options.rules.path(), (sources, network) => {
+    counted = days.count(sources, network, options.from, options.to else options.from)
+    report.of_days(counted, network, options.csv)
+  })
 }
 
 fn run_episodes(store: Path, options: EpisodesOptions) -> u8 {
@@ -179,27 +169,11 @@ fn run_episodes(store: Path, options: EpisodesOptions) -> u8 {
   claim never uses network
   claim never uses files except [files.read, io.lock]
 
-  network = rules.parse(io.read(options.rules.path())) catch e {
-    return io.report(exit_bad_setup, "podcount: can't use the rules: {e}")
-  }
-
-  counted = count_released(store, network, options)
-  is_complete = counted.all(episode => episode.status is :complete)
-  covered = shows.group(counted)
-  if options.csv {
-    io.write_stdout(report.shows_as_csv(covered))
-    for show in covered {
-      for episode in show.episodes {
-        for remark in report.describe_gaps(episode.gaps) {
-          Log.line(system.unquoted_line("{episode.release.episode} {remark}"))
-        }
-      }
-    }
-  } else {
-    io.write_stdout(report.shows_as_text(covered))
-  }
-
-  if is_complete { 0 } else { exit_incomplete }
+  run_count(store, options.rules.path(), (sources, network) => {
+    last = options.to else options.from
+    counted = episodes.count(sources, network, options.from, last, options.days)
+    report.of_episodes(counted, options.csv)
+  })
 }
 
 fn run(store: Path, command: Command) -> u8 {

@@ -1,13 +1,34 @@
-// Writes out the counted days, or shows.
+// Lays out what was counted, as text or as CSV.
 import csv
 import printf
 import ./days { Day }
 import ./episodes { Episode }
 import ./logs { Gap }
+import ./rules { Rules }
 import ./shows { Show }
 
+// What a counting command has to say.
+pub data Report {
+  body: Text,
+  // A CSV has no place for these, so each begins with its row's name.
+  csv_remarks: List<Text> = [],
+  is_complete: Bool,
+}
+
+fn labeled(name: Str, remarks: [Text]) -> List<Text> { remarks.map(remark => "{name} {remark}") }
+
+// ## Days
+
+pub fn of_days(counted: [Day], network: Rules, is_csv: Bool) -> Report {
+  is_complete = counted.all(day => day.is_complete())
+  if not is_csv { return Report { body: days_as_text(counted), is_complete } }
+
+  csv_remarks = counted.flat_map(day => labeled("{day.date}", day_remarks(day)))
+  Report { body: days_as_csv(counted, network.episodes()), csv_remarks, is_complete }
+}
+
 // Each day has its total and its episodes that were downloaded, and then its remarks.
-pub fn as_text(counted: [Day]) -> Text {
+fn days_as_text(counted: [Day]) -> Text {
   var text = ""
   for day in counted {
     total = day.downloads.values().sum().with_noun("download", "downloads")
@@ -17,14 +38,14 @@ pub fn as_text(counted: [Day]) -> Text {
       .map(episode => "{episode}: {day.downloads[episode].with_commas()}")
 
     // A remark may quote a path, which anyone who calls the hosts can choose.
-    for line in episodes + remarks(day) { text.add("  {printf.replace_control_chars(line)}\n") }
+    for line in episodes + day_remarks(day) { text.add("  {printf.replace_control_chars(line)}\n") }
   }
 
   text
 }
 
 // Every episode has a row for every day, so that a day with no downloads still shows its status.
-pub fn as_csv(counted: [Day], episodes: [Text]) -> Text {
+fn days_as_csv(counted: [Day], episodes: [Text]) -> Text {
   var sheet = csv.Writer.for_programs(',', line_ending: :lf)
   sheet.write_row(["date", "episode", "downloads", "status"])
   for day in counted {
@@ -38,7 +59,7 @@ pub fn as_csv(counted: [Day], episodes: [Text]) -> Text {
 }
 
 // Says which logs the day lacks, and which of its requests couldn't be attributed.
-pub fn remarks(day: Day) -> List<Text> {
+pub fn day_remarks(day: Day) -> List<Text> {
   var lines = describe_gaps(day.gaps)
   left_out = day.unattributed
   if left_out.with_no_token > 0 {
@@ -55,7 +76,21 @@ pub fn remarks(day: Day) -> List<Text> {
 
 fn in_requests(count: Int) -> Text { count.with_noun("request", "requests") }
 
-pub fn shows_as_text(covered: [Show]) -> Text {
+// ## Episodes and shows
+
+pub fn of_episodes(take counted: List<Episode>, is_csv: Bool) -> Report {
+  is_complete = counted.all(episode => episode.status is :complete)
+  covered = shows.group(counted)
+  if not is_csv { return Report { body: shows_as_text(covered), is_complete } }
+
+  csv_remarks = covered.flat_map(show => {
+    show.episodes.flat_map(episode => labeled(episode.release.episode, describe_gaps(episode.gaps)))
+  })
+
+  Report { body: shows_as_csv(covered), csv_remarks, is_complete }
+}
+
+fn shows_as_text(covered: [Show]) -> Text {
   var text = ""
   for show in covered {
     text.add("{printf.replace_control_chars(show.name)}  {describe_audience(show)}\n")
@@ -70,7 +105,7 @@ pub fn shows_as_text(covered: [Show]) -> Text {
   text
 }
 
-pub fn shows_as_csv(covered: [Show]) -> Text {
+fn shows_as_csv(covered: [Show]) -> Text {
   var sheet = csv.Writer.for_programs(',', line_ending: :lf)
   sheet.write_row(["show", "episode", "released", "downloads", "listeners", "status"])
   for show in covered {
@@ -102,6 +137,8 @@ fn describe_episode(episode: Episode) -> Text {
   mark = if episode.status is :complete { "" } else { "  {episode.status.name.upper_ascii()}" }
   "{episode.release.episode}  {episode.release.hour}  {downloads}, {listeners}{mark}"
 }
+
+// ## Gaps
 
 pub fn describe_gaps(gaps: [Gap]) -> List<Text> {
   gaps.sorted_by(gap => Int(gap.host)).map(describe_gap)

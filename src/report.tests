@@ -47,8 +47,8 @@ test "each day prints its own figures and its own status" (week: Samples) {
     )
   }
 
-  expect as_text(counted) == text
-  expect as_csv(counted, titles) == sheet
+  expect days_as_text(counted) == text
+  expect days_as_csv(counted, titles) == sheet
 }
 
 test "a large figure has commas only in the text, and a name with a comma stays in its column" {
@@ -57,8 +57,10 @@ test "a large figure has commas only in the text, and a name with a comma stays 
     downloads: Map.of_pairs([("tides, again", 1_234_567), ("bees", 2)]),
   }
 
-  expect as_text([day]) == "2027-02-01  1,234,569 downloads\n  bees: 2\n  tides, again: 1,234,567\n"
-  expect as_csv([day], ["tides, again"]).lines()[1] == `2027-02-01,"tides, again",1234567,complete`
+  expect days_as_text([day])
+    == "2027-02-01  1,234,569 downloads\n  bees: 2\n  tides, again: 1,234,567\n"
+  expect days_as_csv([day], ["tides, again"]).lines()[1]
+    == `2027-02-01,"tides, again",1234567,complete`
 }
 
 test "a show's large figures have commas only in the text" {
