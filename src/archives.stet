@@ -54,24 +54,25 @@ pub fn open(store: Path, host: HostName) -> Archive {
   Archive { host, folder, index }
 }
 
-pub data BadAddress { host: HostName }
+pub data BadUrlChecksum { host: HostName }
 
-pub BadAddress is Shown {
+pub BadUrlChecksum is Shown {
   fn text(self) -> LogLine { "the store's {@host}/address.txt is damaged" }
 }
 
-// The checksum of the address that the host's logs come from, if a sync has listed it. It's kept
-// apart from the index, so that it still protects the logs if that's damaged or removed.
-pub fn remembered_address(store: Path, host: HostName) -> Checksum? {
+// The checksum of the URL that the host's logs come from, if a sync has listed it. It's kept apart
+// from the index, so that it still protects the logs if that's damaged or removed. Existing stores
+// have it in address.txt, so that file keeps its name.
+pub fn remembered_url_checksum(store: Path, host: HostName) -> Checksum? {
   saved = io.read("{store}/{host.name}/address.txt") catch io.Error { reason: :missing, .. } {
     return none
   }
 
-  checksum = Checksum.of(saved.utf8_lossy()) else fail BadAddress { host }
+  checksum = Checksum.of(saved.utf8_lossy()) else fail BadUrlChecksum { host }
   checksum
 }
 
-pub fn Archive.remember_address(self, checksum: Checksum) {
+pub fn Archive.remember_url_checksum(self, checksum: Checksum) {
   io.make_folders(@folder)
   io.save("{@folder}/address.txt", checksum)
 }

@@ -14,7 +14,7 @@ const max_silence = 30s
 
 pub type LogHost {
   pub readonly name: HostName,
-  pub readonly address: Checksum,  // only a checksum, since a URL's query may hold a key
+  pub readonly url_checksum: Checksum,  // stands for the URL, whose query may hold a key
   api: web.Client,
 }
 
@@ -28,7 +28,7 @@ pub fn configured() -> List<LogHost> {
   b = settings.url("HOST_B_URL") else fail error.other("HOST_B_URL isn't set")
 
   // With one host named twice, days would look complete with half of their logs.
-  if address_of(a) == address_of(b) { fail error.other("HOST_A_URL and HOST_B_URL are the same") }
+  if normalize(a) == normalize(b) { fail error.other("HOST_A_URL and HOST_B_URL are the same") }
 
   a_auth = if settings.has("HOST_A_TOKEN") { web.bearer_from_env("HOST_A_TOKEN", a) } else { none }
   b_auth = if settings.has("HOST_B_TOKEN") { web.bearer_from_env("HOST_B_TOKEN", b) } else { none }
@@ -37,7 +37,7 @@ pub fn configured() -> List<LogHost> {
 
 // Where a URL leads, however it's spelled. A host is taken to serve the same logs by http and
 // https. Stores keep a checksum of its JSON, so any change to that would look like a move.
-data Address is Json {
+data NormalUrl is Json {
   host: Text,
   unusual_port: u16?,
   folders: List<List<u8>>,
@@ -45,13 +45,13 @@ data Address is Json {
   query_bytes: List<urls.ByteParam>?,  // only if they aren't UTF-8, so that `query` can't hold them
 }
 
-fn address_of(url: Url) -> Address {
+fn normalize(url: Url) -> NormalUrl {
   parts = urls.parse(url) else fail error.other("a host's URL isn't valid")
   path = parts.path.bytes.percent_decode() else panic("a parsed path has valid escapes")
   query = parts.query else ""
   params = urls.parse_query_bytes(query, :ampersand)
   is_text = params.all(param => param.name.utf8() is not none and param.value.utf8() is not none)
-  Address {
+  NormalUrl {
     host: parts.normalized_host() else fail error.other("a host's name isn't valid"),
     unusual_port: if parts.port is some(80 | 443) { none } else { parts.port },
     folders: path.split('/').filter(name => not name.is_empty()).map(name => copy name),
@@ -60,7 +60,7 @@ fn address_of(url: Url) -> Address {
   }
 }
 
-fn Address.checksum(self) -> Checksum {
+fn NormalUrl.checksum(self) -> Checksum {
   Checksum.of(codec.hex(sha256.sha256(json.encode(self)))) else panic("a SHA-256 has 32 bytes")
 }
 
@@ -68,7 +68,7 @@ fn host_at(name: HostName, url: Url, take auth: web.Auth?) -> LogHost {
   // Every call only reads, so even a 500 is safe to try again.
   retry = web.Retry { statuses: [429, 500, 502, 503, 504] }
   api = web.Client { site: web.site(url), auth, timeout: max_silence, retry }
-  LogHost { name, address: address_of(url).checksum(), api }
+  LogHost { name, url_checksum: normalize(url).checksum(), api }
 }
 
 data Page is Json { logs: List<Version>, more: Bool = false }

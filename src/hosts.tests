@@ -1,11 +1,11 @@
-test "an address has the checksum that existing stores remember" {
+test "a URL has the checksum that existing stores remember" {
   spelled = `{"host":"a.example","unusual_port":8443,"folders":["eA=="],`
     + `"query":[{"name":"k","value":"1"}]}`
-  expect address_of("https://A.example:8443/x/?k=1").checksum() == codec.hex(sha256.sha256(spelled))
+  expect normalize("https://A.example:8443/x/?k=1").checksum() == codec.hex(sha256.sha256(spelled))
 }
 
 fn checksum_with(query: Str) -> Checksum {
-  address_of(any_url("https://a.example/?{query}") else panic("the test gives a URL")).checksum()
+  normalize(any_url("https://a.example/?{query}") else panic("the test gives a URL")).checksum()
 }
 
 fn escaped(bytes: [u8]) -> Text { bytes.map(byte => "%{codec.hex([byte])}").join("") }
@@ -23,7 +23,7 @@ test "any query that's UTF-8 has the checksum that existing stores remember" (
 // With one more, these can make any character, or any broken one.
 type FewBytes = List<u8> where it.size <= 4
 
-test "whatever bytes a query holds, it's one address in any spelling, and no other query's" (
+test "whatever bytes a query holds, it's one URL in any spelling, and no other query's" (
   drawn: FewBytes,
 ) {
   var parts = Set<List<u8>>()

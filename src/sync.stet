@@ -38,10 +38,10 @@ pub WrongUrl is Shown {
 
 // Whether the store was found to have no URL for the host, or this one, or the host has moved.
 spec fn may_have_url(host: LogHost, store: Path, options: Options) -> Bool {
-  any archives.remembered_address(asked, name) returned known {
+  any archives.remembered_url_checksum(asked, name) returned known {
     asked == store
       and name == host.name
-      and (known is none or known == host.address or options.moved.has(name))
+      and (known is none or known == host.url_checksum or options.moved.has(name))
   }
 }
 
@@ -50,22 +50,22 @@ pub fn wrong_url(host: LogHost, store: Path, options: Options) -> WrongUrl? {
 
   // A URL that's found to be the other host's is refused, even for a move.
   claim if succeeds and result is none {
-    every archives.remembered_address(_, name) returned known {
-      name == host.name or known != host.address
+    every archives.remembered_url_checksum(_, name) returned known {
+      name == host.name or known != host.url_checksum
     }
   }
 
-  own = archives.remembered_address(store, host.name)
-  if own == host.address { return none }
+  own = archives.remembered_url_checksum(store, host.name)
+  if own == host.url_checksum { return none }
 
   is_move = own is not none and options.moved.has(host.name)
-  others = archives.remembered_address(store, host.name.other()) catch e {
+  others = archives.remembered_url_checksum(store, host.name.other()) catch e {
     // Trouble with the other host's folder holds up a move, but not a first sync.
     if is_move { fail e }
     none
   }
 
-  if others == host.address { return :belongs_to_other(host.name) }
+  if others == host.url_checksum { return :belongs_to_other(host.name) }
   if own is none or is_move { none } else { :changed(host.name) }
 }
 
@@ -100,7 +100,7 @@ fn update(host: LogHost, store: Path, options: Options, edit outcome: Outcome) {
   // It has no other way to write or remove a file.
   claim never uses files except [
     files.read,
-    Archive.remember_address,
+    Archive.remember_url_checksum,
     Archive.note_listed,
     LogHost.download,
     Archive.save_resume_point,
@@ -108,20 +108,20 @@ fn update(host: LogHost, store: Path, options: Options, edit outcome: Outcome) {
   ]
 
   // A URL is remembered only if the host may have it, and once its listing has arrived.
-  claim before Archive.remember_address(archive, address) {
+  claim before Archive.remember_url_checksum(archive, checksum) {
     archive.host == host.name
-      and address == host.address
+      and checksum == host.url_checksum
       and may_have_url(host, store, options)
       and LogHost.list returned _
   }
 
   // No log is recorded until then, and no other URL is asked for any.
   claim before Archive.note_listed(archive, _) {
-    archive.host == host.name and Archive.remember_address returned _
+    archive.host == host.name and Archive.remember_url_checksum returned _
   }
 
-  claim before LogHost.list(asked) { asked.address == host.address }
-  claim before LogHost.download(asked, _, _, _) { asked.address == host.address }
+  claim before LogHost.list(asked) { asked.url_checksum == host.url_checksum }
+  claim before LogHost.download(asked, _, _, _) { asked.url_checksum == host.url_checksum }
 
   // A log is named before it's replaced, so a sync that fails or is killed can't do that unnoticed.
   claim before Archive.note_listed(archive, noted) {
@@ -165,7 +165,7 @@ fn update(host: LogHost, store: Path, options: Options, edit outcome: Outcome) {
     return
   }
 
-  archive.remember_address(host.address)
+  archive.remember_url_checksum(host.url_checksum)
 
   // A log of an hour that isn't over is only a part, and would make its day look complete.
   finished = listed.filter(version => version.hour.end() <= asked_at)

@@ -40,9 +40,9 @@ test "one host isn't taken for two when its name is in capitals" {
   })
 }
 
-test "two URLs are refused exactly when they spell one address" {
-  // The URLs of a row are one address.
-  addresses: List<List<Text>> = [
+test "two URLs are refused exactly when they differ only in spelling" {
+  // Each row spells one URL.
+  spellings: List<List<Text>> = [
     ["https://a.example", "https://a.example:443/", "http://a.example", "http://a.example:80?"],
     ["https://a.example/x", "https://A.Example./x/", "https://a.example//%78//"],
     ["https://a.example/x?k=1", "https://a.example/x/?k=%31"],
@@ -54,10 +54,10 @@ test "two URLs are refused exactly when they spell one address" {
     ["https://b.example/x"],
   ]
   with_hosts(() => {
-    a = each(0..addresses.size)
-    for b in 0..addresses.size {
-      for a_url in addresses[a] {
-        for b_url in addresses[b] {
+    a = each(0..spellings.size)
+    for b in 0..spellings.size {
+      for a_url in spellings[a] {
+        for b_url in spellings[b] {
           ran = run_command("HOST_A_URL='{a_url}' HOST_B_URL='{b_url}' {sync_command}")
           expect ran.stderr.contains("are the same") == (a == b)
         }
