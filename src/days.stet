@@ -140,7 +140,8 @@ pub fn count(sources: [Archive], network: Rules, first: time.Date, last: time.Da
     invariant has_only_read(midnight(start), now)
     invariant is_accounted_for(sources, midnight(start), now)
     invariant gaps.is_empty() == not met_flaw(window_start(now, length), now, network)
-    invariant tally.is_at_midnight(now, network) and grew_by_reads(Ledger {}, tally.ledger)
+    invariant tally.is_at_midnight(now, network)
+    invariant grew_by_reads(Ledger {}, tally.ledger)
     invariant days.size == max(0, now - midnight(first)) / 24
     invariant every i, day in days { midnight(day.date) == midnight(first) + 24 * i }
     invariant every day in days { midnight(first) <= midnight(day.date) <= now - 24 }
@@ -183,11 +184,11 @@ fn count_day(
       and is_accounted_for(sources, begin, end)
       and result.is_complete() == (began_whole and not met_flaw(begin, end, network))
       and are_gaps_of_window(gaps, begin, end, began_whole, network)
+      and grew_by_reads((old tally).ledger, tally.ledger)
   }
 
   claim if succeeds {
     tally.is_at_midnight(end, network)
-      and grew_by_reads((old tally).ledger, tally.ledger)
       and tally.ledger.only_adds_to(date, (old tally).ledger)
       and result.has_figures_of(tally.ledger)
   }

@@ -80,15 +80,19 @@ pub fn read_hour<R: Recorder>(
   claim has_only_read(now, now + 1)
   claim if succeeds {
     is_accounted_for(sources, now, now + 1)
-      and has_recorded(old recorder, recorder, hour, network)
+      and has_recorded(old recorder, recorder, network)
       and grew_by_flaws(old gaps, gaps, network)
       and gaps.is_empty() == (began_whole and not met_flaw(now, now + 1, network))
   }
 
+  // This is apart from the claims about calls, or the callers' proofs would need a long search.
+  claim if succeeds { recorder.follows_on(old recorder, hour, network) }
+
   for at, archive in sources {
     invariant has_only_read(now, now + 1)
     invariant is_accounted_for(sources[..at], now, now + 1)
-    invariant has_recorded(old recorder, recorder, hour, network)
+    invariant has_recorded(old recorder, recorder, network)
+    invariant recorder.follows_on(old recorder, hour, network)
     invariant grew_by_flaws(old gaps, gaps, network)
     invariant gaps.is_empty() == (began_whole and not met_flaw(now, now + 1, network))
 
@@ -103,7 +107,8 @@ fn read_log<R: Recorder>(archive: Archive, hour: Hour, network: Rules, edit reco
   claim has_only_read(now, now + 1)
   claim if succeeds { was_opened(archive, now) or was_absent(archive, now) }
   claim if succeeds { (result is not none) == met_flaw(now, now + 1, network) }
-  claim if succeeds { has_recorded(old recorder, recorder, hour, network) }
+  claim if succeeds { has_recorded(old recorder, recorder, network) }
+  claim if succeeds { recorder.follows_on(old recorder, hour, network) }
 
   // Whatever the rules say, a log that's on record is never passed over in silence.
   claim if succeeds and result is none and archive.lists(hour) { was_opened(archive, now) }
@@ -146,7 +151,8 @@ fn record_line<R: Recorder>(line: [u8], hour: Hour, network: Rules, edit recorde
   claim line.trim().is_empty() == requests.read_line never called
   claim every requests.read_line(_, asked, _) returned _ { asked == hour }
   claim (result is not none) == requests.read_line returned :unreadable(_)
-  claim has_recorded(old recorder, recorder, hour, network)
+  claim has_recorded(old recorder, recorder, network)
+  claim recorder.follows_on(old recorder, hour, network)
 
   if line.trim().is_empty() { return none }
   request = requests.read_line(line, hour, network)
@@ -198,10 +204,9 @@ pub spec fn was_read(entry: Entry) -> Bool {
   }
 }
 
-// Whether the recorder has taken in what was read for this hour, and nothing else.
-pub spec fn has_recorded<R: Recorder>(had: R, has: R, hour: Hour, network: Rules) -> Bool {
-  has.follows_on(had, hour, network)
-    and every entry: Entry { has.has_taken_in(had, entry, was_read(entry), network) }
+// Whether the recorder has taken in what was read, and nothing else.
+pub spec fn has_recorded<R: Recorder>(had: R, has: R, network: Rules) -> Bool {
+  every entry: Entry { has.has_taken_in(had, entry, was_read(entry), network) }
 }
 
 pub spec fn has_only_read(from: Int, until: Int) -> Bool {
