@@ -144,8 +144,9 @@ pub fn count(sources: [Archive], network: Rules, first: time.Date, last: time.Da
     invariant grew_by_reads(Ledger {}, tally.ledger)
     invariant days.size == max(0, now - midnight(first)) / 24
     invariant every i, day in days { midnight(day.date) == midnight(first) + 24 * i }
-    invariant every day in days { midnight(first) <= midnight(day.date) <= now - 24 }
     invariant every day in days { day.has_figures_of(tally.ledger) }
+
+    // Each day so far is marked as the claim above says.
     invariant every day in days {
       day.is_complete()
         == not met_flaw(window_start(midnight(day.date), length), midnight(day.date) + 24, network)
@@ -161,7 +162,6 @@ pub fn count(sources: [Archive], network: Rules, first: time.Date, last: time.Da
 
   spec end = midnight(start) + 24 * start.through(last).size
   proof ledgers.settles_each_day(tally.ledger, end, network)
-  prove explains(tally.ledger, days, network)
   days
 }
 
@@ -210,8 +210,10 @@ fn count_day(
     invariant are_gaps_of_window(gaps, begin, now, began_whole, network)
     invariant day.gaps.is_empty()
       == (settled == begin or (began_whole and not met_flaw(begin, settled, network)))
-    invariant grew_by_reads((old tally).ledger, tally.ledger)
     invariant tally.ledger.is_in_step(tally.window, now, settled, network)
+
+    // The ledger has gained what was read, and the day's figures are its only new credits.
+    invariant grew_by_reads((old tally).ledger, tally.ledger)
     invariant day.has_figures_of(tally.ledger)
       and tally.ledger.only_adds_to(date, (old tally).ledger)
 

@@ -185,8 +185,6 @@ proof fn falls_due(
   stays_earned(entries, earlier, entries, later, credit.download, network)
   if credit.window == window {
     stays_earned(entries, morning, entries, earlier, credit.download, network)
-  } else {
-    stays_earned(entries, later, entries, earlier, credit.download, network)
   }
 }
 
