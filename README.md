@@ -1,62 +1,70 @@
 # podcount
 
-Counts podcast downloads from the request logs of two download hosts. It pieces partial transfers
-together, and counts an episode only when enough of its audio reached one listener.
-
-    podcount sync --store DIR [--recheck] [--moved HOST]... [--log-timeout SECONDS]
-    podcount report --store DIR --rules FILE --from DATE [--to DATE] [--csv]
-    podcount episodes --store DIR --rules FILE --from DATE [--to DATE] [--days N] [--csv]
-
-`sync` fetches new, late and replaced logs into a folder, and with `--recheck` it also mends damaged
-copies. HOST_A_URL and HOST_B_URL name the hosts, and HOST_A_TOKEN and HOST_B_TOKEN are their bearer
-tokens, if they need any. `report` gives each day's downloads, and `episodes` each episode's first
-days. They call nobody, and count afresh from that folder. So they're as current as the last sync,
-and a change to the rules applies to past days too. Days are in UTC.
-
-The store remembers each host's URL from the first sync that lists that host, which for an older
-store is its next. If a URL then differs by more than its spelling, sync calls neither host, changes
-nothing and exits with 2. `--moved a` or `--moved b`, or both, accepts a host's new URL, which
-replaces the old once its listing arrives. Its stored logs carry on as usual. A URL that's
-remembered for the other host is refused even then. An older store may need `--moved` once for a URL
-whose query has escaped bytes that aren't UTF-8.
-
-`--log-timeout` limits each log's whole download, retries included. It's a whole number of seconds,
-at least 1, and 600 by default. A log that runs over has timed out, as has one whose host falls
-silent for 30 s on each of four tries. Sync names it and exits with 1, and its day is incomplete.
-After three in a row, the rest of that host's logs are left for the next sync.
-
-The exit code is 1 if something couldn't be fetched, a day is incomplete, or an episode is
-incomplete or running. It's 2 for a mistake in the options, settings or rules, and 3 if the store or
-the output failed.
+podcount tells a podcast network how often its episodes were really downloaded. Players fetch an
+episode in scraps, so counting requests overstates the audience. podcount collects the hourly
+request logs of two download hosts, pieces the scraps together, and counts a download only when
+enough of an episode's audio has reached one listener. It marks any figure whose logs are missing.
 
 ## Try it
-Build tmp/main with `stet build`. Then, with the two hosts in example/:
+Run these commands from the top of the project. They build the program as tmp/main, serve the two
+sample hosts in example/ for ten seconds, and fetch their logs into the folder data/.
 
+    stet build
     timeout 10 python3 -m http.server 8000 --bind 127.0.0.1 --directory example & sleep 1
     export HOST_A_URL=http://127.0.0.1:8000/a HOST_B_URL=http://127.0.0.1:8000/b
     tmp/main sync --store data
+
+Now count a day's downloads, under the sample rules:
+
     tmp/main report --store data --rules example/rules.json --from 2026-12-01
 
-Their six requests come to one download:
+The six requests in those logs come to one download. The day is incomplete, because the sample hosts
+have logs for only its first hour.
 
     2026-12-01  1 download  INCOMPLETE
       tides: 1
       ! host a, 2026-12-01T01 to 2026-12-01T23: no log was listed
       ! host b, 2026-12-01T01 to 2026-12-01T23: no log was listed
 
-A `!` says why a day is incomplete: a log is missing, damaged or has unreadable lines. A `?` tells
-of requests that were left out because they had no listener token, or a path that the rules don't
-know. `--csv` prints `date,episode,downloads,status`, and puts those remarks on standard error.
+You can also count the first 30 days of each episode that was released on that day:
 
-## Episodes and shows
-`episodes` covers the episodes that were released on those dates, by the rules' `releases`.
+    tmp/main episodes --store data --rules example/rules.json --from 2026-12-01
 
-    Attic  no complete episode
-      maps  2026-12-03T06  1 download, 1 listener  INCOMPLETE
-        ! host b, 2026-12-03T00: no log was listed
-    Coast  median 3, 2 listeners, from 1 of 2 episodes
-      tides  2026-12-01T10  3 downloads, 2 listeners
-      dunes  2026-12-04T02  0 downloads, 0 listeners  RUNNING
+The show Coast has one such episode. It's still running, because the logs end before its 30 days do.
+
+    Coast  no complete episode
+      tides  2026-12-01T00  1 download, 1 listener  RUNNING
+
+## The commands
+Every command needs `--store DIR`, which names the *store*: the folder that keeps the logs. Only
+`sync` calls the hosts. `report` and `episodes` count afresh from the store, so they're as current
+as the last sync, and a change to the rules applies to past days too. Days and hours are in UTC.
+
+| Option | Commands | Meaning |
+|-|-|-|
+| `--rules FILE` | `report`, `episodes` | The network's rules. This is required |
+| `--from DATE` | `report`, `episodes` | The first day. This is required |
+| `--to DATE` | `report`, `episodes` | The last day, if there's more than one |
+| `--csv` | `report`, `episodes` | Print CSV, and put the remarks on standard error |
+| `--days N` | `episodes` | How many days to count from each release |
+| `--recheck` | `sync` | Check every stored log, and fetch the missing or damaged ones again |
+| `--moved HOST` | `sync` | Accept a new URL for host `a` or `b`. It can be given for both |
+| `--log-timeout SECONDS` | `sync` | How long each log's download may take |
+
+The exit code is 1 if something couldn't be fetched, a day is incomplete, or an episode is
+incomplete or running. It's 2 for a mistake in the options, settings or rules, and 3 if the store or
+the output failed.
+
+### report
+`report` gives each day's downloads, in total and by episode, and then any remarks. A `!` remark
+says why the day is incomplete: a log is missing, is damaged or has unreadable lines. Such a log
+marks its own day, and any later day that its counting window reaches. A `?` remark tells of
+requests that were left out because they had no listener token, or a path that the rules don't know.
+The CSV has the columns `date,episode,downloads,status`.
+
+### episodes
+`episodes` covers the episodes that were released on the given days, according to the rules'
+`releases`, and lists them under their shows.
 
 - An episode's period is N × 24 hours, beginning with the UTC hour in which it was published. N is
   from 1 to 3650, and 30 by default. Its downloads are those that reached the threshold in the
@@ -66,24 +74,43 @@ know. `--csv` prints `date,episode,downloads,status`, and puts those remarks on 
   newest hour that's on record for either host. Otherwise it's running if its hours go past that
   one, or the store has none. Either way it shows its figures so far.
 - A show's line uses just its complete episodes. It has the median of their downloads, which is the
-  lower of two middle figures, and the different listeners across them.
-- `--csv` prints `show,episode,released,downloads,listeners,status`, and puts each remark on
-  standard error, after its episode's name.
+  lower of two middle figures, and the different listeners across them, as in
+  `Coast  median 3, 2 listeners, from 1 of 2 episodes`.
+- The CSV has the columns `show,episode,released,downloads,listeners,status`. Each remark on
+  standard error comes after its episode's name.
+
+### sync
+`sync` fetches the logs that are new, late or replaced. The variables HOST_A_URL and HOST_B_URL name
+the hosts, and HOST_A_TOKEN and HOST_B_TOKEN are their bearer tokens, if they need any. A log whose
+hour isn't over is left for a later sync.
+
+**If a host moves.** The store remembers each host's URL from the first sync that lists that host,
+which for an older store is its next. If a URL then differs by more than its spelling, sync calls
+neither host, changes nothing and exits with 2. `--moved a` or `--moved b` accepts a host's new URL,
+which replaces the old one once its listing arrives. Its stored logs carry on as usual. A URL that's
+remembered for the other host is refused even then. An older store may need `--moved` once for a URL
+whose query has escaped bytes that aren't UTF-8.
+
+**If a host is slow.** `--log-timeout` limits each log's whole download, retries included. It's a
+whole number of seconds, at least 1, and 600 by default. A log that runs over has timed out, as has
+one whose host falls silent for 30 s on each of four tries. Sync names it and exits with 1, and its
+day is incomplete. After three in a row, the rest of that host's logs are left for the next sync.
 
 ## The rules file
-See example/rules.json.
+The rules say what the network counts as a download, and which files are its episodes. An *edition*
+is one file of an episode, such as a version at a lower bit rate. example/rules.json is a sample.
 
 | Field | Meaning |
 |-|-|
 | `threshold` | `{"seconds": N}` or `{"percent": N}` of an edition's audio. Seconds go by its average bit rate, and a shorter episode is needed whole |
-| `window_hours` | The length of a counting window. The default, 24, is a UTC day, and 168 is a week from Monday |
+| `window_hours` | The length of a counting window, in which a listener counts at most once for an episode. Windows run end to end from Monday, 1970-01-05, so the default, 24, is a UTC day, and 168 is a week from Monday |
 | `robots` | A request is a robot's if its user agent contains one of these, in either ASCII case |
 | `other_files` | Optional endings of paths that aren't episodes, such as covers, and need no remark |
 | `editions` | Each file's `episode`, `path`, length in `seconds`, and `audio`: the bytes from each `start` up to but not including its `end`. The rest is headers and artwork |
 | `releases` | Optional. Each has an `episode`, its `show`, and when it was `published` (RFC 3339). The episode needs an edition, and can be released only once |
 | `outages` | Optional. Each has a `host`, `a` or `b`, and the UTC hours `from` and `to` in which it was down, including both |
 
-## Outages
+### Outages
 A host that's down writes no logs, and nor did one before you signed with it. Write those hours in
 the rules, as the `!` remarks give them:
 
@@ -101,21 +128,21 @@ the rules, as the `!` remarks give them:
 When a host lists a new checksum for an hour, the earlier version stops counting, even if the new
 one can't be fetched. Sync says so on standard error, which doesn't change its exit code:
 
-    podcount: host a: replacing 2026-12-01T05, whose checksum was 3f3e2a34…
+    podcount: host a: replacing 2026-12-01T00, whose checksum was 441da5c0…
 
 A wrong token, a move or a stale listing can replace a good log in this way, and sync can't tell
 that from a true replacement. So it never deletes a log that it has fetched. Every version stays in
 the store, as `HOST/HOUR.CHECKSUM.jsonl`, and `HOST/index.json` says which one counts.
 
-Say that December 1 had 4 downloads, until a test account's token replaced a's log for 05:00, which
-held three of them. To bring the day back to 4:
+Say that December 1 had 4 downloads in the store data/, until a test account's token replaced a's
+log for 00:00, which held three of them. To bring the day back to 4:
 
 1. Put the token or the URL right, or wait for a fresh listing, and sync again. Going back to an
    earlier URL needs `--moved a`. This restores each hour that the host still lists. For one that it
    has expired, go on.
 2. Take the good version's checksum from the message of the sync that replaced it. If that's lost,
-   `ls -l DIR/a/2026-12-01T05.*.jsonl` shows the hour's versions, and when each was fetched.
-3. While no sync is running, make a backup of `DIR/a/index.json`. Then find `"2026-12-01T05":"…"` in
+   `ls -l data/a/2026-12-01T00.*.jsonl` shows the hour's versions, and when each was fetched.
+3. While no sync is running, make a backup of `data/a/index.json`. Then find `"2026-12-01T00":"…"` in
    the index, and put the good checksum, all 64 digits, in place of the one that's there.
 4. Run `report`, which shows 4 again. Later syncs leave that hour alone unless the host lists it.
 
