@@ -168,81 +168,78 @@ If the real host doesn't list one, take its entry out of the index, so that it s
 - Logs aren't compressed.
 
 ## What's proved and what's tested
-Each part says what's proved, and then where the proof stops. What lies beyond that is only tested,
-and so is all printing, including the hours and reasons that the remarks give. No proof says that a
-command finishes, or doesn't fail. src/ledger.stet states the rules of counting, and
-src/periods.stet which downloads are a period's.
+Stet's compiler proves rules about the code, for every input. In short, it proves that the figures
+are right for the requests that were read, and that a day or an episode is marked if one of its logs
+is lacking. Talking to the hosts, decoding what they send and all printing are only tested. No proof
+says that a command finishes, or that it doesn't fail.
 
-**Reading the logs.** The store's index has the logs that syncs have seen listed, so after a failed
-listing a host may have more. A log is left unread only if it isn't in the index, has no file or
-fails its checksum. It's then *lacking*, unless it's excused. A log with an unreadable line is
-lacking too. A log is *excused* exactly when it isn't in the index and the rules have its own host
-down in its own hour. *Only tested:* computing the checksum, splitting a log into lines, and that
-every line that isn't blank gets judged.
+### The figures
+It's proved that:
+- A download is earned exactly when enough different bytes of one edition's audio have reached one
+  listener in one window, from whichever hosts. No listener earns two of an episode in a window.
+- A day's figure is the number of downloads that were earned on that day.
+- `episodes` covers just the episodes that were released on the given days. Each has the downloads
+  that were earned in its period, and each of their listeners once.
+- A show's median and listeners come from all of its complete episodes, and from no other. The
+  median is the lower one, and no listener counts twice.
 
-**A day's figures.** A day's figure for an episode is exactly the number of downloads that the lines
-read had earned on that day. One is earned when enough different bytes of one edition's audio have
-reached one listener in one window of the clock, from whichever hosts. No listener has two of an
-episode in a window, on one day or on two. A report looks for both hosts' logs for each of the day's
-hours, from the start of its first window.
+It's only tested that each episode is listed once and in order under its show, and that an episode
+released at midnight has the sum of its daily figures.
 
-**Marking a day.** A day is incomplete exactly when a log of one of its hours is lacking. A report
-exits with 0 only if all of its days are complete.
+### Missing logs
+A log is *lacking* if the store has no record of it, has no file for it, or has one that fails its
+checksum or has an unreadable line. A log that isn't on record is excused if the rules have its host
+down in that hour. The record has only what syncs have seen listed. It's proved that:
+- Both hosts' logs are looked for in every hour that could change a figure. For an episode, that
+  stops at the store's newest hour.
+- A day or an episode is incomplete exactly when one of those logs is lacking. Otherwise an episode
+  is running exactly when its hours go past the newest.
+- `report` and `episodes` exit with 0 only if all that they cover is complete. They call nobody and
+  save nothing.
 
-**An episode's figures.** The episodes that are counted are those released on the dates asked for.
-Each one's downloads are exactly those that the lines read had earned by the end of its period and
-not by its start, under the same rule as a day's. Its listeners are just the tokens behind those,
-each once. Both hosts' logs are looked for in each of its hours, up to the store's newest hour.
-*Only tested:* that an episode from midnight has the sum of its daily figures, and that 500 episodes
-take at most twice as long as a report.
+Each log's checksum is checked when it's fetched, and again on every run that counts it. Computing
+that checksum is only tested, as are the hours and reasons that the remarks give.
 
-**An episode's status.** It's incomplete exactly when one of those logs is lacking. Otherwise it's
-running exactly when its hours go past the newest. If it's complete, both hosts' logs were opened or
-excused for all of its hours. The command exits with 0 only if every episode is complete, and it
-calls nobody and saves nothing.
+### A log's lines
+It's proved that:
+- A well-formed line is credited only if it's a GET that got 200 or 206 with a body, it has an
+  edition's path, a listener token and a time that its log may hold, and it isn't from a robot.
+- Every such line is credited to that listener and edition, with just the bytes of its body. The
+  exceptions are a 206 with no offset, and bytes that end beyond any file, which are unreadable.
+- A line that's found to be malformed, or whose time is too far off, is skipped or unreadable.
 
-**A show's line.** Its median and its listeners come from all of its complete episodes, and from no
-other. The median is the lower one, and no listener counts twice. *Only tested:* putting each
-episode into its show, once and in order.
+Splitting a log into lines, judging each one and reading its fields are only tested. That includes
+which lines are malformed, which of those are skipped, telling covers from unknown paths, and that
+different tokens are never read as one.
 
-**A log's line.** A well-formed line is credited exactly when its time is one that its log may hold,
-and it's a GET that got 200 or 206, with a body, for an edition's path, with a listener token, and
-not from a robot. It's credited to that listener and edition, with its body's bytes from its offset,
-or from 0 for a 200. A 206 with no offset, or bytes that end beyond any file, make such a line
-unreadable. A line that's found to be malformed, or whose time is too far off, is never credited:
-it's either skipped or unreadable. *Only tested:* which lines are malformed, which of those are
-skipped, telling covers from unknown paths, and reading a line's fields, including bytes that aren't
-UTF-8 and halves of surrogate pairs, and so that different tokens are never read as one.
+### The rules
+It's proved that:
+- The editions, robots, releases, outages and window are those that the file gives.
+- An edition needs the fewest bytes of audio that meet the threshold: at least one, and at most all.
+- A repeated path is refused, as is an episode that's released twice or has no edition.
 
-**The rules.** Each edition has the episode, path and audio of its entry in the rules file. It needs
-the fewest bytes that meet the threshold for that audio and length: at least one, and at most all.
-The robots, the releases and the window's length are the file's, and windows run end to end from
-1970-01-05. A repeated path is refused, as is an episode that's released twice or has no edition.
-A host is down in just the hours that the file gives for that host, including both ends. *Only
-tested:* the file's field names and defaults, undoing a path's percent escapes, finding a release's
-hour from its time, reading an outage's hours, which other values are refused, and that counting
-with 1,000 robots takes at most twice as long as with one.
+The file's field names and defaults are only tested, as are reading its paths, times and hours, and
+which other values are refused.
 
-**Replaced logs.** Sync records each listed log whose hour is over, and no other, before it fetches
-any. That takes the hour's earlier version out of the index, and sync warns of each such version
-first. Counting opens only the version that the index has, and a report saves nothing. Sync can save
-whole files and clear away unfinished ones, and has no other way to remove or change a file. *Only
-tested:* that no save overwrites a good log, that the clock is read before a host is asked, how the
-store's files are named, and that a report reads the index that sync saved.
+### Syncing
+It's proved that:
+- Sync records or fetches a host's logs only after it has had the whole listing and remembered the
+  URL that it came from. It remembers a different URL only if `--moved` names that host.
+- It records each listed log whose hour is over, and no other, before it fetches any.
+- It names a log before it replaces it, and counting opens only the version that's on record.
+- It can save whole files and clear away unfinished ones, and can't otherwise change or remove one.
+- If it ends with no problem, it has found or downloaded the log of every hour that it recorded.
 
-**A host's URL.** Sync records or fetches a host's logs only after it has had that host's whole
-listing and saved the URL that it came from. It saves one only if the store had none for that host,
-or the same one, or `--moved` names the host. *Only tested:* turning a URL into the checksum that
-stands for it, saving that and reading it back, refusing the other host's URL, accepting a good one,
-and that a refusal stops both hosts.
+The rest of syncing is only tested. That includes paging, downloads, retries, time limits, rechecks,
+locking and exit codes. It also includes telling URLs apart, refusing the other host's, that what
+sync saves is what's read back, and that no save overwrites a good log.
 
-**Syncing.** If a host's sync gets to its end with no problem, it has found or downloaded the listed
-log of every hour that it recorded. *Only tested:* looking for the local copy, rechecking it, and
-turning problems into messages and an exit code.
-
-**Not proved at all** are telling the two hosts apart, paging, downloading and saving a log,
-retrying, time limits and locking. They're tested against fake hosts, with network faults, a failing
-disk, crashes, power cuts and two runs at once. The figures, the marks and the printed report are
-also compared with slow models, on generated input.
-
-**Checked on every run:** each log's checksum, when it's fetched and again before it's counted.
+### The tests
+`stet prove --thorough` checks the proofs, and `stet test --thorough --scripts` runs the tests.
+- src/ledger.stet and src/periods.stet state the rules of counting that the proofs use.
+- The .tests files in src/ test each module, and compare the figures, the marks and the printed
+  report with slow models, on generated input.
+- Those in src/end_to_end/ run whole commands against fake hosts, with network faults, a failing
+  disk, crashes, power cuts and two runs at once.
+- The scripts in test/ run the built program on large inputs. They check that 500 episodes take at
+  most twice as long as a report, and 1,000 robots at most twice as long as one.
