@@ -28,7 +28,6 @@ None.
 - The names of shows and episodes are compared exactly, so "Coast" and "coast" are two shows.
 - A release's time may have a space for its T, as RFC 3339 allows, but an offset of -05 or -0500 is
   refused. A leap second is in the hour that it ends.
-- A transfer that straddles the end of a window is judged as two, and may count in both or neither.
 
 ### A log's lines
 - A listener has the same token at both hosts.
@@ -45,8 +44,7 @@ None.
 
 ### Syncing
 - A listing is used only if all of its pages arrive and make sense.
-- A failed listing marks no day. Until a sync gets a host's whole listing, a log that it has
-  replaced still counts, and only sync's exit code tells.
+- Until a sync gets a host's whole listing, a log that the host has replaced still counts.
 - A log that leaves its host's listing has expired, and still counts. A host withdraws a log by
   replacing it with an empty one.
 - An expired log is only looked at by `--recheck`, which asks the host for it if the copy is missing
@@ -60,8 +58,7 @@ None.
 - A sync waits for other runs on the same store, and `report` and `episodes` wait for a sync.
 
 ### The hosts' URLs
-- The two hosts' URLs have to differ by more than their spelling, or http and https. Two names for
-  one machine aren't noticed.
+- The two hosts' URLs have to differ by more than their spelling, or http and https.
 - A URL is never printed, and the store keeps only its SHA-256, in the host's address.txt.
 - A new query, such as a new key, is a new URL. Two queries are one if their names and values are
   the same bytes, in the same order, once their escapes are undone. A `+` spells a space, and `?k`

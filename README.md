@@ -167,6 +167,22 @@ If the real host doesn't list one, take its entry out of the index, so that it s
   pair, such as `\udce8`. But in `listener`, either makes the line unreadable.
 - Logs aren't compressed.
 
+## Known limits
+- A listen that crosses the end of a window is judged as two, so it may count twice, or not at all.
+- A window of months makes `report` slow.
+- `episodes` has no `?` remarks, so an episode with a wrong path shows 0 downloads, and is complete.
+- A `?` remark names only the commonest unknown path.
+- A robot's name matches anywhere in an agent, so `bot` also matches a CUBOT phone.
+- A failed listing marks no day. Only sync's message and exit code tell of it.
+- An outage that's written too long hides logs that were never listed.
+- New URLs that are swapped under `--moved` are accepted, and two names for one host aren't noticed.
+- No command mends a damaged index.
+- A log that leaves its host's listing before it's fetched needs `--recheck`.
+- A host's sync fails if its listing is out of order or has `"more": null`, or if it redirects to
+  another origin.
+- Sync gives up on a host only for timeouts. After any other error, it goes on to the next log.
+- Nothing limits a download's size, or how long a command waits for the store.
+
 ## What's proved and what's tested
 Stet's compiler proves rules about the code, for every input. In short, it proves that the figures
 are right for the requests that were read, and that a day or an episode is marked if one of its logs
