@@ -238,8 +238,9 @@ test "counts and marks match the model, whatever the logs held before" (
   missing_from_b: Slot?,
   downs: List<Down>,
 ) {
-  missing = Slot.all.filter(slot => missing_from_b == slot).map(slot => slot.written())
   sources = HostName.all.map(host => {
+    lost = Slot.all.filter(slot => host is :b and missing_from_b == slot)
+    missing = lost.map(slot => slot.written())
     var stored = archive(host, logged(replaced, host), missing)
     stored.note_listed(archive(host, logged(sent, host), missing).versions())
     stored
