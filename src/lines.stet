@@ -49,11 +49,12 @@ data WrittenToken is Json { listener: json.RawJson }
 pub fn Line.token_fault(self, text: [u8]) -> Fault? {
   if not (@listener else "").contains("\u{fffd}") { return none }
 
-  // Once the true U+FFFDs are escaped, any that's left stands for bytes that aren't UTF-8.
-  escaped = text.replace("\u{fffd}", `\ufffd`).utf8_lossy()
-  written = json.decode<WrittenToken>(escaped) catch _ { panic("the line was decoded") }
+  // If there are bad bytes, the true U+FFFDs are escaped, so that any that's left stands for those.
+  as_utf8 = text.utf8()
+  source = as_utf8 else text.replace("\u{fffd}", `\ufffd`).utf8_lossy()
+  written = json.decode<WrittenToken>(source) catch _ { panic("the line was decoded") }
   token = written.listener.text()
-  if token.contains("\u{fffd}") { return :token_not_utf8 }
+  if as_utf8 is none and token.contains("\u{fffd}") { return :token_not_utf8 }
   if json.has_lone_surrogate(token) { :token_half_pair } else { none }
 }
 
