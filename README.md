@@ -142,8 +142,8 @@ log for 00:00, which held three of them. To bring the day back to 4:
    has expired, go on.
 2. Take the good version's checksum from the message of the sync that replaced it. If that's lost,
    `ls -l data/a/2026-12-01T00.*.jsonl` shows the hour's versions, and when each was fetched.
-3. While no sync is running, make a backup of `data/a/index.json`. Then find `"2026-12-01T00":"…"` in
-   the index, and put the good checksum, all 64 digits, in place of the one that's there.
+3. While no sync is running, make a backup of `data/a/index.json`. Then find `"2026-12-01T00":"…"`
+   in the index, and put the good checksum, all 64 digits, in place of the one that's there.
 4. Run `report`, which shows 4 again. Later syncs leave that hour alone unless the host lists it.
 
 The mistaken sync may also have added hours that the store didn't have, and it doesn't name those.

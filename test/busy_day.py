@@ -28,8 +28,8 @@ expected = collections.Counter()
 
 def send(listener, episode, offset, size, agent="Player/1.0", log=None):
     host, hour = log or (rng.choice("ab"), rng.choice(HOURS[:-1]))
-    logs[host, hour].append(log_line(
-        hour, listener, episode, agent, status=206, offset=offset, bytes=size + 300, header_bytes=300))
+    logs[host, hour].append(log_line(hour, listener, episode, agent, status=206, offset=offset,
+                                     bytes=size + 300, header_bytes=300))
 
 
 def publish():

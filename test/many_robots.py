@@ -24,7 +24,8 @@ agents = [
 
 for host in "ab":
     write_store(host, (
-        (hour, [log_line(hour, f"{listener:032x}", "tides", rng.choice(agents), status=200, bytes=1000)
+        (hour, [log_line(hour, f"{listener:032x}", "tides", rng.choice(agents),
+                         status=200, bytes=1000)
                 for listener in range(lines_per_log)])
         for hour in HOURS))
 
